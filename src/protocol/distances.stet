@@ -1,0 +1,51 @@
+// One member's estimates of how far away the others are, from the timestamps in status messages.
+import ./messages { Echo, NodeId, Status, Time }
+
+// The time that a message takes to go one way.
+pub type Distance = Duration where it > 0s
+
+// Stands in for the distance to a member until a status has gone there and back.
+pub const first_guess: Distance = 100ms
+
+pub type Distances {
+  own_id: NodeId,
+  pub readonly echoes: List<Echo?> = [],
+  measured: List<Distance?> = [],
+}
+
+pub fn Distances.new(own_id: NodeId) -> Distances { Distances { own_id } }
+
+pub fn Distances.to(self, peer: NodeId) -> Distance {
+  if peer < @measured.size and @measured[peer] is some(distance) { distance } else { first_guess }
+}
+
+pub fn Distances.hear(edit self, peer: NodeId, status: Status, now: Time) {
+  @echoes.grow_to(peer + 1, none)
+  @echoes[peer] = Echo { sent_at: status.sent_at, heard_at: now }
+
+  if @own_id < status.echoes.size and status.echoes[@own_id] is some(echo) {
+    @measured.grow_to(peer + 1, none)
+    @measured[peer] = measure(echo, status.sent_at, now)
+  }
+}
+
+// Half of the round trip, less the time for which the peer kept the echo. Each subtraction is of
+// two readings of the same clock. Returns none if the timestamps are impossible.
+fn measure(echo: Echo, returned_at: Time, now: Time) -> Distance? {
+  Distance.of(((now - echo.sent_at) - (returned_at - echo.heard_at)) / 2)
+}
+
+// On a path that's as long in both directions, the estimate is exact, whatever the peer's clock
+// reads and however long it keeps the echo.
+pub proof fn measure_is_exact(echo: Echo, distance: Distance, kept: Duration) {
+  require echo.sent_at.abs() <= messages.end_of_time, echo.heard_at.abs() <= messages.end_of_time
+  require distance <= messages.end_of_time, 0s <= kept <= messages.end_of_time
+
+  claim measure(echo, echo.heard_at + kept, echo.sent_at + distance + kept + distance) == distance
+}
+
+// Whether a message that arrives now left its sender too early for the sender to have heard what
+// this member sent or heard at `earlier`.
+pub fn crossed_in_flight(earlier: Time, now: Time, to_sender: Distance) -> Bool {
+  now - earlier <= to_sender * 2
+}

@@ -1,0 +1,31 @@
+// What the members of a group say to each other. Every message is multicast to all of them.
+
+pub type NodeId = Size
+
+// A packet's number. The source counts from 1.
+pub type Packet = Int where it >= 1
+
+// A reading of one member's clock. Members needn't agree on when their clocks started.
+pub type Time = Duration
+
+// A hundred years. No run goes past this, which keeps clocks far from where a Duration saturates.
+pub const end_of_time: Time = 876_000h
+
+// A status was sent at one time by its sender's clock, and heard at another by its hearer's.
+pub data Echo { sent_at: Time, heard_at: Time }
+
+pub data Status {
+  sent_at: Time,
+  highest: Packet?,     // The last packet that the sender knows to exist.
+  echoes: List<Echo?>,  // The latest status that it heard from each member, by NodeId.
+}
+
+pub type Message = original(Packet) | request(Packet) | repair(Packet) | status(Status)
+
+// The packet that this message shows to exist, along with all those before it.
+pub fn Message.reveals(self) -> Packet? {
+  match self {
+    :original(packet) | :request(packet) | :repair(packet) => packet
+    :status(status) => status.highest
+  }
+}
