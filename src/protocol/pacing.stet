@@ -1,0 +1,85 @@
+// Randomized waits that grow with distance, and adapt to the duplicates that they let through.
+// A member has one Pacer for its requests and another for its repairs.
+import random { Rng }
+import ./distances { Distance, crossed_in_flight }
+import ./messages { Packet, Time }
+
+// The width of the window that a wait is drawn from, as a percentage of the distance.
+pub type Spread = Int where min_spread <= it <= max_spread
+const min_spread = 100
+const max_spread = 100_000  // Wide enough to separate a thousand members at the same distance.
+
+// The part of a wait that isn't random, in distances. It's what lets nearer members go first.
+pub type Lead = Int where 1 <= it <= 2
+
+const duplicates_to_double = 8
+const slow_distances = 8  // A round is slow if nobody has spoken after this many distances.
+
+pub type Pacer { pub readonly lead: Lead, pub readonly spread: Spread, trial: Trial? = none }
+
+// A round that shows how well the current spread works. There's one at a time, or else a burst of
+// losses, all timed with the same spread, would correct it many times over.
+type Trial { packet: Packet, slow_after: Time, first_at: Time? = none, duplicates: Size = 0 }
+
+pub fn Pacer.new(lead: Lead, spread: Spread) -> Pacer { Pacer { lead, spread } }
+
+pub fn Pacer.draw(self, distance: Distance, edit rng: Rng) -> Duration {
+  claim result > 0s
+  claim distance * @lead <= result <= distance * @lead + distance * @spread / 100
+
+  width = distance * @spread / 100
+  distance * @lead + rng.between(0, width.micros()) * 1us
+}
+
+// Call this before the first wait for a packet is drawn. Once the last trial's duplicates have had
+// time to arrive, it adapts the spread to them, and makes this packet's round the next trial.
+pub fn Pacer.begin_round(
+  edit self,
+  packet: Packet,
+  now: Time,
+  distance: Distance,
+  farthest: Distance,
+) {
+  if @trial is some(trial) {
+    first_at = trial.first_at else return
+    if crossed_in_flight(first_at, now, farthest) { return }
+    @spread = adapted(@spread, trial.duplicates, was_slow: first_at > trial.slow_after)
+  }
+
+  @trial = Trial { packet, slow_after: now + distance * slow_distances }
+}
+
+pub fn Pacer.note_sent(edit self, packet: Packet, now: Time) {
+  if edit @trial is some(trial) and trial.packet == packet and trial.first_at is none {
+    trial.first_at = now
+  }
+}
+
+pub fn Pacer.note_heard(edit self, packet: Packet, now: Time, to_sender: Distance) {
+  if edit @trial is some(trial) and trial.packet == packet {
+    match trial.first_at {
+      none => trial.first_at = now
+      some(first_at) => if crossed_in_flight(first_at, now, to_sender) { trial.duplicates += 1 }
+    }
+  }
+}
+
+// A round that ended before anyone spoke says nothing about the spread.
+pub fn Pacer.end_round(edit self, packet: Packet) {
+  if @trial is some(trial) and trial.packet == packet and trial.first_at is none { @trial = none }
+}
+
+fn adapted(spread: Spread, duplicates: Size, was_slow: Bool) -> Spread {
+  claim if duplicates > 0 { result > spread or result == max_spread }
+  claim if duplicates == 0 { result < spread or result == min_spread }
+
+  // No single round can throw the timers far off.
+  claim spread / 2 <= result <= spread * 2
+
+  if duplicates > 0 {
+    growth = spread * min(duplicates, duplicates_to_double) / duplicates_to_double
+    return min(spread + growth, max_spread)
+  }
+
+  max(if was_slow { spread / 2 } else { spread - spread / 8 }, min_spread)
+}

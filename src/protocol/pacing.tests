@@ -1,0 +1,54 @@
+// Plays a round among members that are all 10ms apart, in which some of them speak at once.
+fn Pacer.play(edit self, packet: Packet, at: Time, speakers: Size, after: Duration = 25ms) {
+  @begin_round(packet, at, 10ms, 10ms)
+  for _ in 0..speakers { @note_heard(packet, at + after, 10ms) }
+}
+
+fn Pacer.next_spread(edit self) -> Spread {
+  @begin_round(99, 1h, 10ms, 10ms)
+  @spread
+}
+
+test "waits fill the whole window" {
+  var rng = random.new(1), waits = List<Duration>()
+  for _ in 0..1000 { waits.push(Pacer(2, 300).draw(10ms, edit rng)) }
+  waits.sort()
+  expect 20ms <= waits[0] < 21ms and 33ms < waits[500] < 37ms and 49ms < waits[999] <= 50ms
+}
+
+test "the spread follows the number of duplicates" {
+  (speakers, spread) = each((1, 700), (2, 900), (5, 1200), (9, 1600), (500, 1600))
+  var pacer = Pacer(2, 800)
+  pacer.play(1, 0s, speakers)
+  expect pacer.next_spread() == spread
+}
+
+test "a slow round with no duplicates halves the spread" {
+  var pacer = Pacer(2, 800)
+  pacer.play(1, 0s, 1, after: 81ms)
+  expect pacer.next_spread() == 400
+}
+
+test "a message that crosses a member's own is a duplicate, and a retry isn't" {
+  (heard_at, spread) = each((45ms, 900), (46ms, 700))
+  var pacer = Pacer(2, 800)
+  pacer.play(1, 0s, 0)
+  pacer.note_sent(1, 25ms)
+  pacer.note_heard(1, heard_at, 10ms)
+  expect pacer.next_spread() == spread
+}
+
+test "a burst of losses corrects the spread once" {
+  var pacer = Pacer(2, 800)
+  for packet in 1..=20 { pacer.play(packet, packet * 1ms, 50) }
+  expect pacer.next_spread() == 1600
+}
+
+test "a silent round changes nothing, and doesn't hold up the next trial" {
+  var pacer = Pacer(2, 800)
+  pacer.play(1, 0s, 0)
+  pacer.end_round(1)
+  pacer.play(2, 1s, 2)
+  expect pacer.spread == 800
+  expect pacer.next_spread() == 900
+}
