@@ -11,6 +11,7 @@ pub type Distances {
   own_id: NodeId,
   pub readonly echoes: List<Echo?> = [],
   measured: List<Distance?> = [],
+  longest: Distance? = none,
 }
 
 pub fn Distances.new(own_id: NodeId) -> Distances { Distances { own_id } }
@@ -19,13 +20,17 @@ pub fn Distances.to(self, peer: NodeId) -> Distance {
   if peer < @measured.size and @measured[peer] is some(distance) { distance } else { first_guess }
 }
 
+pub fn Distances.farthest(self) -> Distance { @longest else first_guess }
+
 pub fn Distances.hear(edit self, peer: NodeId, status: Status, now: Time) {
   @echoes.grow_to(peer + 1, none)
   @echoes[peer] = Echo { sent_at: status.sent_at, heard_at: now }
 
   if @own_id < status.echoes.size and status.echoes[@own_id] is some(echo) {
+    distance = measure(echo, status.sent_at, now) else return
     @measured.grow_to(peer + 1, none)
-    @measured[peer] = measure(echo, status.sent_at, now)
+    @measured[peer] = distance
+    @longest = max(@longest else distance, distance)
   }
 }
 

@@ -10,7 +10,7 @@ test "a status and its echo give the distance, though the clocks disagree" {
   expect bob.to(0) == first_guess
 
   ann.hear(4, bob.status(2s + skew), 2s + 7ms)
-  expect ann.to(4) == 7ms
+  expect ann.to(4) == 7ms and ann.farthest() == 7ms
   expect ann.to(2) == first_guess and ann.to(9) == first_guess
 
   bob.hear(0, ann.status(3s), 3s + 7ms + skew)

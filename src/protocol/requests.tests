@@ -1,0 +1,58 @@
+// With nothing measured, every distance is 100ms.
+const unmeasured = Distances(1)
+
+fn missing_one(edit rng: Rng) -> Requester {
+  var requester = Requester(0)
+  requester.learn_of(1, 0s, unmeasured, edit rng)
+  requester
+}
+
+fn Requester.first_due(self) -> Time { @due(1) else panic("packet 1 is missing") }
+
+test "a gap is asked for after two to four distances, until it's filled" (seed: u8) {
+  var rng = random.new(seed), requester = missing_one(edit rng)
+  requester.receive(2)
+  due = requester.first_due()
+  expect 200ms <= due <= 400ms
+  expect not requester.holds(1) and requester.holds(2) and not requester.holds(3)
+
+  expect not requester.wake(1, due - 1us, unmeasured, edit rng)
+  expect requester.wake(1, due, unmeasured, edit rng)
+
+  requester.receive(1)
+  expect requester.holds(1) and not requester.wake(1, 1h, unmeasured, edit rng)
+}
+
+test "unanswered requests go on, at waits that double up to a limit" (seed: u8) {
+  var rng = random.new(seed), requester = missing_one(edit rng)
+  for factor in [2, 4, 8, 16, 32, 64, 64, 64, 64] {
+    now = requester.first_due()
+    expect requester.wake(1, now, unmeasured, edit rng)
+    expect 200ms * factor <= requester.first_due() - now <= 400ms * factor
+  }
+}
+
+test "a request that's heard lengthens the wait, and its duplicates don't double it" (seed: u8) {
+  var rng = random.new(seed), requester = missing_one(edit rng)
+  requester.postpone(1, 2, 50ms, unmeasured, edit rng)
+  wait = requester.first_due() - 50ms
+  expect 400ms <= wait <= 800ms
+
+  for asker in 3..50 {
+    requester.postpone(1, asker, 201ms + asker * 1ms, unmeasured, edit rng)
+  }
+
+  expect requester.first_due() == 250ms + wait
+
+  requester.postpone(1, 2, 251ms, unmeasured, edit rng)
+  expect 800ms <= requester.first_due() - 251ms <= 1600ms
+}
+
+test "a thousand rounds of a neighbor's requests don't pile up" (seed: u8) {
+  var rng = random.new(seed), requester = missing_one(edit rng)
+  for round in 0..=1000 {
+    requester.postpone(1, 2, round * 300ms, unmeasured, edit rng)
+  }
+
+  expect requester.first_due() - 300s <= 400ms * 64
+}
