@@ -1,0 +1,56 @@
+// The side of a member that answers requests for the packets that it holds.
+import random { Rng }
+import ./distances { Distance, Distances, crossed_in_flight }
+import ./messages { NodeId, Packet, Time }
+import ./pacing { Pacer }
+
+// An answer waits from 1 to 2 times the distance to the asker, until the spread adapts.
+const lead = 1
+const first_spread = 100
+
+pub type Repairer {
+  pending: Map<Packet, Time> = Map(),      // When each answer is due.
+  repaired_at: Map<Packet, Time> = Map(),  // When a repair was last sent or heard.
+  pub readonly pacer: Pacer,
+}
+
+pub fn Repairer.new() -> Repairer { Repairer { pacer: Pacer(lead, first_spread) } }
+
+pub fn Repairer.due(self, packet: Packet) -> Time? { @pending.get(packet) }
+
+// Starts the timer for an answer and returns true, unless one is running already, or the request
+// crossed a repair that was on its way to the asker.
+pub fn Repairer.offer(
+  edit self,
+  packet: Packet,
+  asker: NodeId,
+  now: Time,
+  distances: Distances,
+  edit rng: Rng,
+) -> Bool {
+  to_asker = distances.to(asker)
+  if @pending.has(packet) { return false }
+  if @repaired_at.get(packet) is some(at) and crossed_in_flight(at, now, to_asker) { return false }
+
+  @pacer.begin_round(packet, now, to_asker, distances.farthest())
+  @pending[packet] = now + @pacer.draw(to_asker, edit rng)
+  true
+}
+
+// Someone else has repaired the packet. Returns true if that canceled an answer.
+pub fn Repairer.stand_down(edit self, packet: Packet, now: Time, to_repairer: Distance) -> Bool {
+  @repaired_at[packet] = now
+  @pacer.note_heard(packet, now, to_repairer)
+  @pending.swap_remove(packet) is not none
+}
+
+// Returns true if it's time to send the repair.
+pub fn Repairer.wake(edit self, packet: Packet, now: Time) -> Bool {
+  due = @due(packet) else return false
+  if now < due { return false }
+
+  @pending.swap_remove(packet)
+  @repaired_at[packet] = now
+  @pacer.note_sent(packet, now)
+  true
+}
