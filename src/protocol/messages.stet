@@ -21,11 +21,3 @@ pub data Status {
 }
 
 pub type Message = original(Packet) | request(Packet) | repair(Packet) | status(Status)
-
-// The packet that this message shows to exist, along with all those before it.
-pub fn Message.reveals(self) -> Packet? {
-  match self {
-    :original(packet) | :request(packet) | :repair(packet) => packet
-    :status(status) => status.highest
-  }
-}

@@ -1,0 +1,163 @@
+// The rules that every member follows, the source included. A Node has no clock and no network.
+// Its driver passes it each message, and wakes it when a packet's timer is due.
+import random { Rng }
+import ./distances { Distances }
+import ./messages { Message, NodeId, Packet, Status, Time, end_of_time }
+import ./repairs { Repairer }
+import ./requests { Requester }
+
+// What a message made a member do about one packet. Its timer may have changed, so ask `due` again.
+pub data Reaction { packet: Packet, step: Step }
+
+pub type Step =
+  | noticed    // It found that the packet is missing.
+  | postponed  // It put off its request.
+  | received   // It got the packet, for the first time.
+  | offered    // It began to wait its turn to answer.
+  | canceled   // It gave up that answer.
+
+pub type Node {
+  pub readonly distances: Distances,
+  pub readonly requester: Requester,
+  pub readonly repairer: Repairer,
+  rng: Rng,
+}
+  // Nobody is waiting to repair a packet that they don't have.
+  claim every packet: Packet { @repairer.due(packet) is none or @requester.holds(packet) }
+
+pub fn Node.new(id: NodeId, source: NodeId, rng: Rng) -> Node {
+  claim every packet: Packet { not result.holds(packet) }
+
+  Node { distances: Distances(id), requester: Requester(source), repairer: Repairer(), rng }
+}
+
+// Every packet up to this one is known to exist.
+pub fn Node.highest(self) -> Int { @requester.highest }
+
+pub fn Node.holds(self, packet: Packet) -> Bool { @requester.holds(packet) }
+
+// When this member will ask for the packet if it's missing, or repair it if it's held.
+pub fn Node.due(self, packet: Packet) -> Time? {
+  // No missing packet is ever abandoned.
+  claim if packet <= @highest() and not @holds(packet) { result is not none }
+
+  @requester.due(packet) else @repairer.due(packet)
+}
+
+// Makes the next packet. Only the source does this.
+pub fn Node.publish(edit self) -> Packet {
+  claim result == (old self).highest() + 1 and @highest() == result
+  claim every packet: Packet {
+    @holds(packet) == ((old self).holds(packet) or packet == result)
+  }
+
+  next = @highest() + 1
+  @requester.receive(next)
+  next
+}
+
+pub fn Node.status(self, now: Time) -> Status {
+  claim (result.highest else 0) == @highest()
+
+  Status { sent_at: now, highest: Packet.of(@highest()), echoes: @distances.echoes }
+}
+
+pub fn Node.hear(edit self, sender: NodeId, message: Message, now: Time) -> List<Reaction> {
+  // A packet is held once it has arrived, and not before.
+  claim every packet: Packet {
+    @holds(packet)
+      == ((old self).holds(packet) or message == :original(packet) or message == :repair(packet))
+  }
+
+  // A packet is known of as soon as any message has its number or a later one.
+  claim @highest() == max((old self).highest(), match message {
+    :original(packet) | :request(packet) | :repair(packet) => packet
+    :status(status) => status.highest else 0
+  })
+
+  // Another's request postpones this member's own.
+  claim if message is :request(packet) and not (old self).holds(packet) {
+    if (old self).due(packet) is some(before) and before <= end_of_time {
+      @due(packet) is some(after) and after > before
+    }
+  }
+
+  // A repair leaves nothing to send for that packet, neither an answer nor a request.
+  claim if message is :repair(packet) { @due(packet) is none }
+
+  // No timer changes without the driver being told.
+  claim every packet: Packet {
+    @due(packet) == (old self).due(packet) or mentions(result, packet)
+  }
+
+  var reactions = List<Reaction>()
+  match message {
+    :original(packet) => @receive(packet, now, edit reactions)
+    :repair(packet) => {
+      @receive(packet, now, edit reactions)
+      if @repairer.stand_down(packet, now, @distances.to(sender)) {
+        reactions.push(Reaction { packet, step: :canceled })
+      }
+    }
+    :request(packet) => {
+      @learn_of(packet, now, edit reactions)
+      if not @holds(packet) {
+        @requester.postpone(packet, sender, now, @distances, edit @rng)
+        reactions.push(Reaction { packet, step: :postponed })
+      } else if @repairer.offer(packet, sender, now, @distances, edit @rng) {
+        reactions.push(Reaction { packet, step: :offered })
+      }
+    }
+    :status(status) => {
+      @distances.hear(sender, status, now)
+      if status.highest is some(highest) { @learn_of(highest, now, edit reactions) }
+    }
+  }
+
+  reactions
+}
+
+// Returns the message to multicast, if the packet's timer has run out. A call at any other time is
+// harmless, so a driver never has to cancel an alarm. After a request, ask `due` again.
+pub fn Node.wake(edit self, packet: Packet, now: Time) -> Message? {
+  claim result
+    == if (old self).due(packet) is some(due) and due <= now {
+      if @holds(packet) { :repair(packet) } else { :request(packet) }
+    } else {
+      none
+    }
+
+  claim @highest() == (old self).highest()
+  claim every other: Packet { @holds(other) == (old self).holds(other) }
+  claim every other: Packet { other == packet or @due(other) == (old self).due(other) }
+
+  if @requester.wake(packet, now, @distances, edit @rng) { return :request(packet) }
+  if @repairer.wake(packet, now) { return :repair(packet) }
+  none
+}
+
+fn Node.learn_of(edit self, highest: Int, now: Time, edit reactions: List<Reaction>) {
+  claim every packet: Packet {
+    if (old self).highest() < packet <= highest { mentions(reactions, packet) }
+  }
+
+  for before in @highest()..highest {
+    invariant every packet: Packet {
+      if @highest() < packet <= before { mentions(reactions, packet) }
+    }
+
+    reactions.push(Reaction { packet: before + 1, step: :noticed })
+  }
+
+  @requester.learn_of(highest, now, @distances, edit @rng)
+}
+
+fn Node.receive(edit self, packet: Packet, now: Time, edit reactions: List<Reaction>) {
+  @learn_of(packet - 1, now, edit reactions)
+  if not @holds(packet) { reactions.push(Reaction { packet, step: :received }) }
+  @requester.receive(packet)
+}
+
+spec fn mentions(reactions: [Reaction], packet: Packet) -> Bool {
+  any reaction in reactions { reaction.packet == packet }
+}
