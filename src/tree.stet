@@ -1,0 +1,49 @@
+// The shape of the network: sites joined by links, with the source at the root.
+import ./protocol/distances { Distance }
+import ./protocol/messages { NodeId }
+
+pub const source: NodeId = 0
+
+// Every site forwards messages. A member also takes part in the protocol.
+pub type Role = member | router
+
+pub data Link { to: NodeId, delay: Distance }
+pub data Site { name: Text, role: Role, links: List<Link> = [] }
+
+// A site can only be added below an earlier one, so there are no cycles and no islands.
+pub type Tree { pub readonly sites: List<Site>, ids: Map<Text, NodeId> }
+
+pub fn Tree.new(source_name: Str) -> Tree {
+  var ids = Map<Text, NodeId>()
+  ids[source_name] = source
+  Tree { sites: [Site { name: source_name, role: :member }], ids }
+}
+
+pub fn Tree.add(edit self, name: Str, role: Role, parent: NodeId, delay: Distance) {
+  require parent < @sites.size, @find(name) is none
+
+  id = @sites.size
+  @sites[parent].links.push(Link { to: id, delay })
+  @sites.push(Site { name, role, links: [Link { to: parent, delay }] })
+  @ids[name] = id
+}
+
+pub fn Tree.find(self, name: Str) -> NodeId? { @ids.get(name) }
+
+pub fn Tree.name(self, id: NodeId) -> Str { @sites[id].name }
+
+pub fn Tree.are_neighbors(self, a: NodeId, b: NodeId) -> Bool {
+  @sites[a].links.any(link => link.to == b)
+}
+
+pub fn Tree.receiver_count(self) -> Int { @sites.count(site => site.role is :member) - 1 }
+
+test "links go both ways, and only members besides the source are receivers" {
+  var tree = Tree("studio")
+  tree.add("core", :router, source, 10ms)
+  tree.add("ann", :member, 1, 5ms)
+
+  expect tree.find("ann") == 2 and tree.name(2) == "ann" and tree.find("bob") is none
+  expect tree.are_neighbors(1, 2) and tree.are_neighbors(2, 1) and not tree.are_neighbors(0, 2)
+  expect tree.receiver_count() == 1
+}
