@@ -1,0 +1,42 @@
+// Generated scenarios, and a way to record a run, for the tests of several modules.
+import random
+import ./losses { Kind }
+import ./scenario { Scenario }
+import ./simulation { Event }
+
+// A tree of up to 12 sites, whose links lose messages of every kind in both directions.
+pub fn random_scenario(seed: Int) -> Scenario {
+  var rng = random.new(seed)
+  var text = "source n0\nstatus every {rng.between(100, 900)}ms\n"
+  text += "send 6 every {rng.between(1, 300)}ms from {rng.below(3)}s\n"
+  for id in 1..rng.between(2, 12) {
+    (parent, child) = ("n{rng.below(id)}", "n{id}")
+    role = if rng.chance(0.25) { "router" } else { "receiver" }
+    text += "{role} {child} under {parent} {rng.between(1, 12).pow(2)}ms\n"
+
+    first = rng.between(1, 12)
+    text += "drop original {first}..{first + rng.below(3)} from {parent} to {child}\n"
+    for link in ["from {parent} to {child}", "from {child} to {parent}"] {
+      for kind in Kind.all {
+        if rng.chance(0.15) {
+          text += "drop {kind.name} {link} times {rng.between(1, 3)}\n"
+        }
+      }
+
+      start = rng.below(3000)
+      if rng.chance(0.15) {
+        text += "drop all {link} during {start}ms..{start + 1500}ms\n"
+      }
+    }
+  }
+
+  scenario.parse(text)
+}
+
+// The events of a run, which has to finish.
+pub fn events_of(plan: Scenario, seed: Int) -> List<Event> {
+  var events = List<Event>()
+  outcome = simulation.run(plan, seed, 1h, event => events.push(event))
+  expect outcome.is_complete
+  events
+}
