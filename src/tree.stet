@@ -8,7 +8,7 @@ pub const source: NodeId = 0
 pub type Role = member | router
 
 pub data Link { to: NodeId, delay: Distance }
-pub data Site { name: Text, role: Role, links: List<Link> = [] }
+pub data Site { name: Text, role: Role, links: List<Link> = [], from_source: Duration = 0s }
 
 // A site can only be added below an earlier one, so there are no cycles and no islands.
 pub type Tree { pub readonly sites: List<Site>, ids: Map<Text, NodeId> }
@@ -23,8 +23,9 @@ pub fn Tree.add(edit self, name: Str, role: Role, parent: NodeId, delay: Distanc
   require parent < @sites.size, @find(name) is none
 
   id = @sites.size
+  from_source = @sites[parent].from_source + delay
   @sites[parent].links.push(Link { to: id, delay })
-  @sites.push(Site { name, role, links: [Link { to: parent, delay }] })
+  @sites.push(Site { name, role, links: [Link { to: parent, delay }], from_source })
   @ids[name] = id
 }
 
@@ -45,5 +46,5 @@ test "links go both ways, and only members besides the source are receivers" {
 
   expect tree.find("ann") == 2 and tree.name(2) == "ann" and tree.find("bob") is none
   expect tree.are_neighbors(1, 2) and tree.are_neighbors(2, 1) and not tree.are_neighbors(0, 2)
-  expect tree.receiver_count() == 1
+  expect tree.receiver_count() == 1 and tree.sites[2].from_source == 15ms
 }

@@ -1,0 +1,96 @@
+// Adds up a run's events: who asked, who repaired, who recovered when, and what it all cost.
+import ./losses { Kind }
+import ./protocol/messages { NodeId, Packet, Time }
+import ./protocol/node { Reaction }
+import ./simulation { Event }
+
+// A request or a repair.
+pub data Utterance {
+  kind: Kind,
+  sender: NodeId,
+  at: Time,
+  is_duplicate: Bool = false,  // An earlier one like it was already on its way to the sender.
+  mended: Int = 0,             // The receivers that got the packet from it.
+}
+
+pub data Recovery {
+  receiver: NodeId,
+  noticed_at: Time?,  // None if the repair came before the receiver knew of the loss.
+  recovered_at: Time,
+  repairer: NodeId,
+}
+
+// What followed the loss of one packet.
+pub data History {
+  utterances: Map<Int, Utterance> = Map(),  // By serial number, in the order that they were sent.
+  recoveries: List<Recovery> = [],
+}
+
+pub data Traffic { sent: Int = 0, duplicates: Int = 0, crossings: Int = 0, drops: Int = 0 }
+
+pub type Ledger {
+  pub readonly published_at: Map<Packet, Time> = Map(),
+  pub readonly histories: Map<Packet, History> = Map(),  // Only for packets that were asked for.
+  pub readonly traffic: Map<Kind, Traffic>,
+  pub readonly repair_copies: Int = 0,  // One for each member that heard each repair.
+  noticed_at: Map<(NodeId, Packet), Time> = Map(),
+  serials: Map<(NodeId, Kind, Packet), List<Int>> = Map(),  // Each member's utterances.
+}
+
+pub fn Ledger.new() -> Ledger {
+  Ledger { traffic: Map.of(Kind.all, kind => (kind, Traffic {})) }
+}
+
+pub fn Ledger.record(edit self, event: Event) {
+  kind = event.multicast.label.kind
+  match event.what {
+    :sent => @record_sent(event)
+    :forwarded(_) => @traffic[kind].crossings += 1
+    :dropped(_) => @traffic[kind].drops += 1
+    :heard => @record_heard(event)
+    :reacted(reaction, _) => @record_reaction(event, reaction)
+  }
+}
+
+fn Ledger.record_sent(edit self, event: Event) {
+  (kind, serial) = (event.multicast.label.kind, event.multicast.serial)
+  @traffic[kind].sent += 1
+  packet = event.multicast.label.packet else return
+  if kind is :original {
+    @published_at[packet] = event.at
+    return
+  }
+
+  edit history = @histories.get_or_insert(packet, History {})
+  history.utterances[serial] = Utterance { kind, sender: event.site, at: event.at }
+  @serials.get_or_insert((event.site, kind, packet), []).push(serial)
+}
+
+fn Ledger.record_heard(edit self, event: Event) {
+  kind = event.multicast.label.kind
+  if kind is :repair { @repair_copies += 1 }
+
+  packet = event.multicast.label.packet else return
+  own_serials = @serials.get((event.site, kind, packet)) else return
+  for serial in reverse own_serials {
+    if serial < event.multicast.serial { break }
+    edit own = @histories[packet].utterances[serial]
+    if not own.is_duplicate { @traffic[kind].duplicates += 1 }
+    own.is_duplicate = true
+  }
+}
+
+fn Ledger.record_reaction(edit self, event: Event, reaction: Reaction) {
+  key = (event.site, reaction.packet)
+  if reaction.step is :noticed { @noticed_at[key] = event.at }
+  if reaction.step is :received and event.multicast.label.kind is :repair {
+    edit history = @histories[reaction.packet]
+    history.utterances[event.multicast.serial].mended += 1
+    history.recoveries.push(Recovery {
+      receiver: event.site,
+      noticed_at: @noticed_at.swap_remove(key),
+      recovered_at: event.at,
+      repairer: event.multicast.sender,
+    })
+  }
+}
