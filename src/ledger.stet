@@ -15,7 +15,7 @@ pub data Utterance {
 
 pub data Recovery {
   receiver: NodeId,
-  noticed_at: Time?,  // None if the repair came before the receiver knew of the loss.
+  noticed_at: Time,  // If nothing else revealed the loss, the repair itself did.
   recovered_at: Time,
   repairer: NodeId,
 }
@@ -88,7 +88,7 @@ fn Ledger.record_reaction(edit self, event: Event, reaction: Reaction) {
     history.utterances[event.multicast.serial].mended += 1
     history.recoveries.push(Recovery {
       receiver: event.site,
-      noticed_at: @noticed_at.swap_remove(key),
+      noticed_at: @noticed_at.swap_remove(key) else event.at,
       recovered_at: event.at,
       repairer: event.multicast.sender,
     })

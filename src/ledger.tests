@@ -21,7 +21,7 @@ test "a retry after a lost repair isn't a duplicate" {
   expect ledger.traffic[:request] == Traffic { sent: 2, crossings: 2 }
   expect ledger.traffic[:repair] == Traffic { sent: 2, crossings: 1, drops: 1 }
   expect ledger.histories[1].utterances.values().map(said => said.mended) == [0, 0, 0, 1]
-  expect ledger.histories[1].recoveries.map(recovery => recovery.noticed_at) == [some(3011ms)]
+  expect ledger.histories[1].recoveries.map(recovery => recovery.noticed_at) == [3011ms]
 }
 
 test "of two requests that cross, only the later is a duplicate" {

@@ -1,0 +1,77 @@
+// These tests run the real main on a simulated machine.
+import server/scenarios { CommandResult, run_command }
+
+const branch: [u8] = embed "../examples/branch.txt"
+
+// Packet 1 is due at 3010ms, and packet 2 reveals its loss at 3030ms.
+const pair = """
+  source s
+  receiver a under s 10ms
+  send 2 every 20ms
+
+  """
+
+fn with_tool(scene: fn()) {
+  scenarios.run(main, autostart: false, () => {
+    scenarios.write_file("branch.txt", branch)
+    scene()
+  })
+}
+
+test "the report says who asked, who repaired, how long it took and what it cost" with scenarios {
+  stdout = """
+    Delivered 5 packets to 6 receivers, and finished at 4013.061 ms.
+
+    Packet  Asked         Repaired  Recovered  Unnoticed ms  Delay ms: min   median      max
+         2  ann           hana              5       100.000        132.501  132.501  132.501
+         5  desk1, desk2  ann               4       302.921        224.140  224.140  224.140
+
+    Message   Sent  Duplicates  Link crossings  Drops
+    original     5           0              29      2
+    request      3           1              24      0
+    repair       2           0              16      0
+    status      28           0             224      0
+
+    Repairs that mended nobody: 0 of 2
+    Repair copies that reached a holder: 3 of 12
+
+    """
+  with_tool(() => {
+    expect run_command("branch.txt") == CommandResult { stdout }
+    expect run_command("branch.txt --seed 2").stdout != stdout
+  })
+}
+
+test "a run that's stopped early lists what's missing, and exits with 1" with scenarios {
+  with_tool(() => {
+    stopped = run_command("branch.txt --until 3.6s")
+    expect stopped.exit_code == 1
+    expect stopped.stdout.contains("stopped unfinished at 3600.000 ms.\n")
+    expect stopped.stdout.contains("\n\nPacket 5 hasn't reached desk1, desk2, desk3 +1 more.\n\n")
+
+    script = "drop original 1 from s to a\ndrop all from a to s during 3s..1h"
+    unanswered = run_command("- --until 4s", input: pair + script)
+    expect unanswered.exit_code == 1 and unanswered.stdout.contains(" more  -                 0\n")
+  })
+}
+
+test "a loss rule that drops nothing is pointed out" with scenarios {
+  with_tool(() => {
+    quiet = run_command("-", input: pair + "drop original 1 from a to s")
+    expect quiet.exit_code == 0 and quiet.stderr == "mend: line 4 dropped nothing\n"
+    expect quiet.stdout.contains("Nobody asked for a repair.")
+  })
+}
+
+test "bad input exits with 2" with scenarios {
+  (arguments, input, message) = each(
+    ("nowhere", "", "\"nowhere\": no such file or folder"),
+    ("-", "", "there's no 'source' line"),
+    ("-", "source s\nrouter r under t 1ms", "line 2: no earlier line declares 't'"),
+  )
+  with_tool(() => {
+    expect run_command(arguments, input: input)
+      == CommandResult { exit_code: 2, stderr: "mend: {message}\n" }
+    expect run_command("branch.txt --until 900000h").exit_code == 2
+  })
+}

@@ -1,0 +1,129 @@
+// Words a finished run for people.
+import unicode { Align }
+import ./ledger { History, Ledger, Recovery }
+import ./losses { Kind }
+import ./protocol/messages { NodeId, Packet }
+import ./simulation { Outcome }
+import ./tree { Tree }
+
+const names_in_summary = 3
+
+pub data Report { tree: read Tree, ledger: read Ledger, outcome: read Outcome }
+
+// Every time is printed like this, so that times line up and compare at a glance.
+pub fn milliseconds(time: Duration) -> Text {
+  require time >= 0s
+
+  "{time.micros() / 1000}.{(time.micros() % 1000).zero_pad(3)}"
+}
+
+pub fn Report.summary(self) -> Text {
+  sections = [@headline(), @losses(), @still_missing(), @traffic(), @redundancy()]
+  sections.filter(section => not section.is_empty()).join("\n")
+}
+
+fn Report.headline(self) -> Text {
+  packets = @ledger.published_at.size.with_noun("packet", "packets")
+  receivers = @tree.receiver_count().with_noun("receiver", "receivers")
+  ended_at = milliseconds(@outcome.ended_at)
+  if @outcome.is_complete {
+    "Delivered {packets} to {receivers}, and finished at {ended_at} ms.\n"
+  } else {
+    "Sent {packets} to {receivers}, and stopped unfinished at {ended_at} ms.\n"
+  }
+}
+
+fn Report.losses(self) -> Text {
+  if @ledger.histories.is_empty() { return "Nobody asked for a repair.\n" }
+
+  var rows: List<List<Text>> = [
+    ["Packet", "Asked", "Repaired", "Recovered", "Unnoticed ms", "Delay ms: min", "median", "max"],
+  ]
+  for packet in @ledger.histories.keys().sorted() { rows.push(@loss_row(packet)) }
+  unicode.format_table(rows, [:right, :left, :left, :right, :right, :right, :right, :right])
+}
+
+fn Report.loss_row(self, packet: Packet) -> List<Text> {
+  history = @ledger.histories[packet]
+  row: List<Text> = [
+    "{packet}",
+    @senders(history, :request),
+    @senders(history, :repair),
+    history.recoveries.size.with_commas(),
+  ]
+
+  unnoticed = history.recoveries.map(one => @unnoticed_for(packet, one)).max() else return row
+  delays = history.recoveries.map(delay).sorted()
+  median = (delays[(delays.size - 1) / 2] + delays[delays.size / 2]) / 2
+  row + [unnoticed, delays[0], median, delays[delays.size - 1]].map(milliseconds)
+}
+
+// From when the original would have arrived, until the receiver knew of the packet.
+fn Report.unnoticed_for(self, packet: Packet, recovery: Recovery) -> Duration {
+  expected_at = @ledger.published_at[packet] + @tree.sites[recovery.receiver].from_source
+  recovery.noticed_at - expected_at
+}
+
+fn delay(recovery: Recovery) -> Duration { recovery.recovered_at - recovery.noticed_at }
+
+fn Report.senders(self, history: History, kind: Kind) -> Text {
+  @names(history.utterances.filter_map((_, said) => if said.kind == kind {
+    said.sender
+  } else {
+    none
+  }))
+}
+
+fn Report.names(self, ids: [NodeId]) -> Text {
+  if ids.is_empty() { return "-" }
+  named = ids.first_items(names_in_summary).map(id => @tree.name(id)).join(", ")
+  if ids.size <= names_in_summary { named } else { "{named} +{ids.size - names_in_summary} more" }
+}
+
+fn Report.still_missing(self) -> Text {
+  var text = ""
+  for packet, _ in @ledger.published_at {
+    var lacking = List<NodeId>()
+    for id, entry in @outcome.nodes {
+      if entry is some(member) and not member.holds(packet) { lacking.push(id) }
+    }
+
+    if not lacking.is_empty() {
+      text += "Packet {packet} hasn't reached {@names(lacking)}.\n"
+    }
+  }
+
+  text
+}
+
+fn Report.traffic(self) -> Text {
+  var rows: List<List<Text>> = [["Message", "Sent", "Duplicates", "Link crossings", "Drops"]]
+  for kind, totals in @ledger.traffic {
+    var row: List<Text> = ["{kind.name}"]
+    for count in [totals.sent, totals.duplicates, totals.crossings, totals.drops] {
+      row.push(count.with_commas())
+    }
+
+    rows.push(row)
+  }
+
+  unicode.format_table(rows, [:left, :right, :right, :right, :right])
+}
+
+fn Report.redundancy(self) -> Text {
+  repairs = @ledger.traffic[:repair].sent
+  if repairs == 0 { return "" }
+
+  var wasted_repairs = 0, wasted_copies = @ledger.repair_copies
+  for _, history in @ledger.histories {
+    wasted_repairs += history.utterances.count(
+      (_, said) => said.kind is :repair and said.mended == 0
+    )
+    wasted_copies -= history.recoveries.size
+  }
+
+  "Repairs that mended nobody: {share(wasted_repairs, repairs)}\n"
+    + "Repair copies that reached a holder: {share(wasted_copies, @ledger.repair_copies)}\n"
+}
+
+fn share(part: Int, whole: Int) -> Text { "{part.with_commas()} of {whole.with_commas()}" }
