@@ -9,6 +9,7 @@ import ./protocol/messages { end_of_time }
 import ./report { Report }
 import ./scenario { Scenario }
 import ./simulation
+import ./timeline
 
 const exit_unfinished: u8 = 1
 const exit_bad_input: u8 = 2
@@ -20,6 +21,8 @@ data Options {
   scenario: cli.FileOrDash,  // the tree and the loss script, or - for standard input
   seed: Int = 1,             // chooses the random waits
   until: Deadline?,          // stop at this simulated time, even if packets are missing
+  details: Bool,             // list every request, repair and recovery after the report
+  trace: Bool,               // print each member's decisions before the report
 }
 
 Options is cli.Cli { scenario as "SCENARIO" }
@@ -28,10 +31,16 @@ Options is cli.Cli { scenario as "SCENARIO" }
 fn simulate_and_print(plan: Scenario, options: Options) -> Bool {
   var records = Ledger()
   until = options.until else end_of_time
-  outcome = simulation.run(plan, options.seed, until, event => records.record(event))
+  outcome = simulation.run(plan, options.seed, until, event => {
+    records.record(event)
+    if options.trace and timeline.line(event, plan.tree) is some(line) { Console.print(line) }
+  })
+
+  if options.trace { Console.print("") }
 
   findings = Report { tree: plan.tree, ledger: records, outcome }
   Console.print(findings.summary().trim_end())
+  if options.details { Console.print("\n{findings.details().trim_end()}") }
   for line_number in outcome.idle_lines { Log.line("mend: line {line_number} dropped nothing") }
   outcome.is_complete
 }

@@ -75,3 +75,44 @@ test "bad input exits with 2" with scenarios {
     expect run_command("branch.txt --until 900000h").exit_code == 2
   })
 }
+
+const chain = """
+  source s
+  receiver h under s 10ms
+  receiver a under h 1ms
+  receiver b under a 30ms
+  send 2 every 20ms
+  drop original 1 from h to a
+  """
+
+test "--trace comes before the same report, and --details after it" with scenarios {
+  decisions = """
+      3000.000  s sends original 1
+      3010.000  h loses s's original 1 on the link to a
+      3020.000  s sends original 2
+      3031.000  a hears s's original 2: misses 1, and will ask at 3062.958
+      3061.000  b hears s's original 2: misses 1, and will ask at 3170.878
+      3062.958  a sends request 1
+      3063.958  h hears a's request 1: will answer at 3065.776
+      3065.776  h sends repair 1
+      3066.776  a hears h's repair 1: recovers it
+      3073.958  s hears a's request 1: will answer at 3090.683
+      3075.776  s hears h's repair 1: cancels its answer
+      3092.958  b hears a's request 1: holds back, and will ask at 3373.122
+      3096.776  b hears h's repair 1: recovers it
+    """
+  details = """
+    Packet  Message  Sender     At ms  Mended  Duplicate
+         1  request  a       3062.958       -  no
+         1  repair   h       3065.776       2  no
+
+    Packet  Receiver  Repairer  Unnoticed ms  Delay ms
+         1  a         h               20.000    35.776
+         1  b         h               20.000    35.776
+    """
+  with_tool(() => {
+    summary = run_command("-", input: chain).stdout
+    expect run_command("- --trace --details", input: chain)
+      == CommandResult { stdout: "{decisions}\n\n{summary}\n{details}\n" }
+  })
+}

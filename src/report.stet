@@ -22,6 +22,42 @@ pub fn Report.summary(self) -> Text {
   sections.filter(section => not section.is_empty()).join("\n")
 }
 
+// Lists every request, repair and recovery, where the summary only counts them.
+pub fn Report.details(self) -> Text {
+  var utterances: List<List<Text>> = [
+    ["Packet", "Message", "Sender", "At ms", "Mended", "Duplicate"],
+  ]
+  var recoveries: List<List<Text>> = [
+    ["Packet", "Receiver", "Repairer", "Unnoticed ms", "Delay ms"],
+  ]
+  for packet in @ledger.histories.keys().sorted() {
+    history = @ledger.histories[packet]
+    for _, said in history.utterances {
+      utterances.push([
+        "{packet}",
+        said.kind.name,
+        @tree.name(said.sender),
+        milliseconds(said.at),
+        if said.kind is :repair { said.mended.with_commas() } else { "-" },
+        if said.is_duplicate { "yes" } else { "no" },
+      ])
+    }
+
+    for recovery in history.recoveries {
+      recoveries.push([
+        "{packet}",
+        @tree.name(recovery.receiver),
+        @tree.name(recovery.repairer),
+        milliseconds(@unnoticed_for(packet, recovery)),
+        milliseconds(delay(recovery)),
+      ])
+    }
+  }
+
+  columns: List<Align> = [:right, :left, :left, :right, :right]
+  "{unicode.format_table(utterances, columns)}\n{unicode.format_table(recoveries, columns)}"
+}
+
 fn Report.headline(self) -> Text {
   packets = @ledger.published_at.size.with_noun("packet", "packets")
   receivers = @tree.receiver_count().with_noun("receiver", "receivers")

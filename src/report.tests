@@ -1,0 +1,30 @@
+import ./samples { random_scenario }
+
+// The words of each line that's about a packet.
+fn rows_for(table_text: Str, packet: Int) -> List<List<Text>> {
+  rows = table_text.lines().map(line => line.words().map(word => "{word}"))
+  rows.filter(row => row.size > 0 and row[0] == "{packet}")
+}
+
+fn microseconds(cell: Str) -> Int { cell.replace(".", "").to_int() else panic("that's a time") }
+
+test "each row of the summary adds up that packet's details, wherever the run stops" (seed: u32) {
+  plan = random_scenario(seed)
+  var records = Ledger()
+  outcome = simulation.run(plan, seed, each(2500ms, 1h), event => records.record(event))
+  findings = Report { tree: plan.tree, ledger: records, outcome }
+  (summary, details) = (findings.summary(), findings.details())
+  recoveries = details.cut_text("\n\n").1 else panic("there are two tables")
+  expect not (outcome.is_complete and summary.contains("hasn't reached"))
+
+  for packet in 1..=plan.packet_count {
+    rows = rows_for(recoveries, packet)
+    unnoticed = rows.map(row => microseconds(row[3])).max() else continue
+    var delays = rows.map(row => microseconds(row[4])).sorted()
+    (least, most) = (delays[0], delays[rows.size - 1])
+    while delays.size > 2 { delays = copy delays[1..delays.size - 1] }
+
+    expect rows_for(summary, packet)[0].last_items(5).map(microseconds)
+      == [rows.size, unnoticed, least, delays.sum() / delays.size, most]
+  }
+}
