@@ -1,0 +1,30 @@
+#!/bin/sh
+# Runs the built program with a thousand listeners, who lose packets next to the source.
+set -e
+
+{
+  echo 'source studio'
+  echo 'router hub under studio 5ms'
+  echo 'receivers 1000 home under hub 10ms..30ms'
+  echo 'send 25 every 1s'
+  echo 'status every 10s'
+  for packet in 2 4 6 8 10 12 14 16 18 20 22 25; do
+    echo "drop original $packet from studio to hub"
+  done
+} > scenario
+
+"$PROGRAM" scenario --details > out
+"$PROGRAM" - --details < scenario > again
+cmp out again
+grep -q '^Delivered 25 packets to 1,000 receivers' out
+
+# Counts the messages of a kind for a packet.
+count() { grep -cE "^ +$2  $1 " out; }
+
+# Most listeners hold back from the first loss on, and nearly all do once the timers have adapted.
+test "$(count request 2)" -le 200
+test "$(count request 22)" -le 5
+
+# One repair mends them all each time, even for the final packet.
+test "$(count repair '[0-9]+')" -eq 12
+test "$(grep -cE ' repair +studio .* 1,000  no$' out)" -eq 12
