@@ -16,3 +16,19 @@
 5. Nobody repairs a packet that they never received, or asks for one that they have.
 6. Duplicates spread the timers out, and rounds without any draw them in again.
 7. The report tells what happened, and the same scenario and seed give the same report.
+
+## Other rules that a user would notice
+- A distance that hasn't been measured yet is taken to be 100 ms.
+- A request's wait stops doubling at 64 times its first window, and the requests go on.
+- A holder ignores a request that comes within a round trip of a repair, since the two crossed.
+- A window at most doubles or halves in a round, and a burst of losses counts as one round. Its
+  width stays between 1 and 1,000 distances.
+- Wide windows have a price. After many shared losses, a receiver that loses a packet alone waits
+  long, since it can't know that nobody else will ask. Each such round halves its window.
+- A `drop` rule looks at a message as it enters the link. `during` includes its start and not its
+  end. Where rules overlap, the first that applies is used up. One that drops nothing is named on
+  standard error.
+- A name appears under Asked or Repaired once for each message that it sent.
+- A run finishes when everyone has everything, no answer is pending, and only statuses are in flight.
+- Time is counted in microseconds, and ends after 100 years. Things due at the same instant happen
+  in the order that they were scheduled.
