@@ -13,6 +13,10 @@ pub type Distances {
   measured: List<Distance?> = [],
   longest: Distance? = none,
 }
+  // Nobody who has been measured is beyond the farthest, so waiting for that one waits for all.
+  claim every entry in @measured {
+    if entry is some(distance) { @longest is some(longest) and distance <= longest }
+  }
 
 pub fn Distances.new(own_id: NodeId) -> Distances { Distances { own_id } }
 
@@ -23,6 +27,8 @@ pub fn Distances.to(self, peer: NodeId) -> Distance {
 pub fn Distances.farthest(self) -> Distance { @longest else first_guess }
 
 pub fn Distances.hear(edit self, peer: NodeId, status: Status, now: Time) {
+  claim @has_heard(old self, peer, status, now)
+
   @echoes.grow_to(peer + 1, none)
   @echoes[peer] = Echo { sent_at: status.sent_at, heard_at: now }
 
@@ -32,6 +38,37 @@ pub fn Distances.hear(edit self, peer: NodeId, status: Status, now: Time) {
     @measured[peer] = distance
     @longest = max(@longest else distance, distance)
   }
+}
+
+// Whether this is `before` after one more status. The peer's timestamp is kept to be echoed, an
+// echo of this member's own gives the peer's distance, and nothing changes for anyone else.
+pub spec fn Distances.has_heard(
+  self,
+  before: Distances,
+  peer: NodeId,
+  status: Status,
+  now: Time,
+) -> Bool {
+  found = if echo_of(status.echoes, before.own_id) is some(echo) {
+    measure(echo, status.sent_at, now)
+  } else {
+    none
+  }
+
+  @own_id == before.own_id
+    and echo_of(@echoes, peer) == Echo { sent_at: status.sent_at, heard_at: now }
+    and @to(peer) == (found else before.to(peer))
+    and @longest
+      == if found is some(new) { max(before.longest else new, new) } else { before.longest }
+    and every other: NodeId {
+      if other != peer {
+        @to(other) == before.to(other) and echo_of(@echoes, other) == echo_of(before.echoes, other)
+      }
+    }
+}
+
+spec fn echo_of(echoes: [Echo?], member: NodeId) -> Echo? {
+  if member < echoes.size { echoes[member] } else { none }
 }
 
 // Half of the round trip, less the time for which the peer kept the echo. Each subtraction is of

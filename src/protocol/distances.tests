@@ -1,3 +1,5 @@
+import ./peers { after_measuring, status_from }
+
 fn Distances.status(self, now: Time) -> Status {
   Status { sent_at: now, highest: none, echoes: @echoes }
 }
@@ -17,8 +19,19 @@ test "a status and its echo give the distance, though the clocks disagree" {
   expect bob.to(0) == 7ms
 }
 
+test "the farthest member is the one at the longest distance, whoever was heard last" {
+  expect Distances(1).farthest() == first_guess
+
+  (first, second, third) = each((70ms, 5ms, 9ms), (5ms, 70ms, 9ms), (5ms, 9ms, 70ms))
+  expect after_measuring([(0, first), (2, second), (3, third)]).farthest() == 70ms
+}
+
 test "an echo that comes back before it left gives no distance" {
   expect measure(Echo { sent_at: 5s, heard_at: 1s }, 2s, 5s) is none
+
+  var distances = after_measuring([(0, 5ms)])
+  distances.hear(0, status_from(each(0s, -1ms), 1s), 1s)
+  expect distances.to(0) == 5ms and distances.farthest() == 5ms
 }
 
 test "messages cross if they are at most a round trip apart" {

@@ -58,6 +58,7 @@ pub fn Node.publish(edit self) -> Packet {
 
 pub fn Node.status(self, now: Time) -> Status {
   claim (result.highest else 0) == @highest()
+  claim result.sent_at == now and result.echoes == @distances.echoes
 
   Status { sent_at: now, highest: Packet.of(@highest()), echoes: @distances.echoes }
 }
@@ -74,6 +75,13 @@ pub fn Node.hear(edit self, sender: NodeId, message: Message, now: Time) -> List
     :original(packet) | :request(packet) | :repair(packet) => packet
     :status(status) => status.highest else 0
   })
+
+  // Distances come from statuses, and from nothing else.
+  claim if message is :status(status) {
+    @distances.has_heard(old @distances, sender, status, now)
+  } else {
+    @distances == old @distances
+  }
 
   // Another's request postpones this member's own.
   claim if message is :request(packet) and not (old self).holds(packet) {
