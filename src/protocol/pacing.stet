@@ -23,6 +23,11 @@ type Trial { packet: Packet, slow_after: Time, first_at: Time? = none, duplicate
 
 pub fn Pacer.new(lead: Lead, spread: Spread) -> Pacer { Pacer { lead, spread } }
 
+// The packet on trial, if nobody has spoken in its round yet. No other trial begins meanwhile.
+pub spec fn Pacer.waiting_on(self) -> Packet? {
+  if @trial is some(trial) and trial.first_at is none { trial.packet } else { none }
+}
+
 pub fn Pacer.draw(self, distance: Distance, edit rng: Rng) -> Duration {
   claim result > 0s
   claim distance * @lead <= result <= distance * @lead + distance * @spread / 100

@@ -13,6 +13,8 @@ pub type Repairer {
   repaired_at: Map<Packet, Time> = Map(),  // When a repair was last sent or heard.
   pub readonly pacer: Pacer,
 }
+  // The pacer only waits for a repair that's still to come, or it could stop adapting for good.
+  claim if @pacer.waiting_on() is some(packet) { @pending.has(packet) }
 
 pub fn Repairer.new() -> Repairer { Repairer { pacer: Pacer(lead, first_spread) } }
 

@@ -24,6 +24,12 @@ pub type Requester {
   claim @highest >= 0
   claim every packet, _ in @wants { packet <= @highest }
 
+  // The pacer never waits for a request that has been made already, or that will never be made.
+  // The first would spoil its count of duplicates, and the second would stop it adapting for good.
+  claim if @pacer.waiting_on() is some(packet) {
+    @wants.get(packet) is some(want) and want.round_began is none
+  }
+
 pub fn Requester.new(source: NodeId) -> Requester {
   Requester { source, pacer: Pacer(lead, first_spread) }
 }

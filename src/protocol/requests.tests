@@ -1,3 +1,5 @@
+import ./peers { after_measuring }
+
 // With nothing measured, every distance is 100ms.
 const unmeasured = Distances(1)
 
@@ -55,4 +57,44 @@ test "a thousand rounds of a neighbor's requests don't pile up" (seed: u8) {
   }
 
   expect requester.first_due() - 300s <= 400ms * 64
+}
+
+// The source is neither the nearest member nor the farthest.
+fn uneven() -> Distances { after_measuring([(0, 10ms), (2, 1ms), (3, 300ms)]) }
+
+// The spread that a loss long afterward is timed with.
+fn Requester.next_spread(edit self, edit rng: Rng) -> Int {
+  @learn_of(@highest + 1, 1h, uneven(), edit rng)
+  @pacer.spread
+}
+
+test "every wait goes by the distance to the source, whoever else is near or far" (seed: u8) {
+  var rng = random.new(seed), requester = Requester(0)
+  requester.learn_of(1, 0s, uneven(), edit rng)
+  expect 20ms <= requester.first_due() <= 40ms
+
+  expect requester.wake(1, 1s, uneven(), edit rng)
+  expect 40ms <= requester.first_due() - 1s <= 80ms
+
+  requester.postpone(1, each(2, 3), 2s, uneven(), edit rng)
+  expect 80ms <= requester.first_due() - 2s <= 160ms
+}
+
+test "a request that crosses a member's own widens its window, and a later one doesn't" {
+  (heard_at, spread) = each((42ms, 225), (42ms + 1us, 175))
+  var rng = random.new(1), requester = Requester(0)
+  requester.learn_of(1, 0s, uneven(), edit rng)
+  expect requester.wake(1, 40ms, uneven(), edit rng)
+  requester.postpone(1, 2, heard_at, uneven(), edit rng)
+  expect requester.next_spread(edit rng) == spread
+}
+
+test "a packet that arrives before anyone asks doesn't stop the window from adapting" {
+  var rng = random.new(1), requester = Requester(0)
+  requester.learn_of(1, 0s, uneven(), edit rng)
+  requester.receive(1)
+
+  requester.learn_of(2, 1s, uneven(), edit rng)
+  for asker in [2, 3] { requester.postpone(2, asker, 1s + 5ms, uneven(), edit rng) }
+  expect requester.next_spread(edit rng) == 225
 }
