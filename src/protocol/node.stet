@@ -26,7 +26,7 @@ pub type Node {
   claim every packet: Packet { @repairer.due(packet) is none or @requester.holds(packet) }
 
 pub fn Node.new(id: NodeId, source: NodeId, rng: Rng) -> Node {
-  claim every packet: Packet { not result.holds(packet) }
+  claim every packet: Packet { not result.holds(packet) and result.due(packet) is none }
 
   Node { distances: Distances(id), requester: Requester(source), repairer: Repairer(), rng }
 }
@@ -50,6 +50,8 @@ pub fn Node.publish(edit self) -> Packet {
   claim every packet: Packet {
     @holds(packet) == ((old self).holds(packet) or packet == result)
   }
+
+  claim every packet: Packet { @due(packet) == (old self).due(packet) }
 
   next = @highest() + 1
   @requester.receive(next)
@@ -92,6 +94,27 @@ pub fn Node.hear(edit self, sender: NodeId, message: Message, now: Time) -> List
 
   // A repair leaves nothing to send for that packet, neither an answer nor a request.
   claim if message is :repair(packet) { @due(packet) is none }
+
+  // A holder that's asked offers to answer.
+  claim if message is :request(packet) and (old self).holds(packet) {
+    @repairer.has_offered(old @repairer, packet, now, @distances.to(sender))
+  }
+
+  // Only a repair that was really heard can excuse it from that.
+  claim every packet: Packet {
+    @repairer.last_repair(packet)
+      == if message == :repair(packet) { now } else { (old @repairer).last_repair(packet) }
+  }
+
+  // An original ends the requests for it, and leaves any answer pending.
+  claim if message is :original(packet) { @due(packet) == (old @repairer).due(packet) }
+
+  // A message never starts, moves or stops the timer of another packet that was known already.
+  claim every packet: Packet {
+    if packet <= (old self).highest() and not is_about(message, packet) {
+      @due(packet) == (old self).due(packet)
+    }
+  }
 
   // No timer changes without the driver being told.
   claim every packet: Packet {
@@ -139,6 +162,14 @@ pub fn Node.wake(edit self, packet: Packet, now: Time) -> Message? {
   claim every other: Packet { @holds(other) == (old self).holds(other) }
   claim every other: Packet { other == packet or @due(other) == (old self).due(other) }
 
+  // A false alarm changes nothing, and an answer is only sent once.
+  claim if result is none { identical(self, old self) }
+  claim if result is some(:repair(_)) { @due(packet) is none }
+  claim every other: Packet {
+    @repairer.last_repair(other)
+      == if result == :repair(other) { now } else { (old @repairer).last_repair(other) }
+  }
+
   if @requester.wake(packet, now, @distances, edit @rng) { return :request(packet) }
   if @repairer.wake(packet, now) { return :repair(packet) }
   none
@@ -164,6 +195,10 @@ fn Node.receive(edit self, packet: Packet, now: Time, edit reactions: List<React
   @learn_of(packet - 1, now, edit reactions)
   if not @holds(packet) { reactions.push(Reaction { packet, step: :received }) }
   @requester.receive(packet)
+}
+
+spec fn is_about(message: Message, packet: Packet) -> Bool {
+  message == :original(packet) or message == :request(packet) or message == :repair(packet)
 }
 
 spec fn mentions(reactions: [Reaction], packet: Packet) -> Bool {

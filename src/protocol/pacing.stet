@@ -28,9 +28,14 @@ pub spec fn Pacer.waiting_on(self) -> Packet? {
   if @trial is some(trial) and trial.first_at is none { trial.packet } else { none }
 }
 
+// The longest wait that can be drawn.
+pub spec fn Pacer.longest(self, distance: Distance) -> Duration {
+  distance * @lead + distance * @spread / 100
+}
+
 pub fn Pacer.draw(self, distance: Distance, edit rng: Rng) -> Duration {
   claim result > 0s
-  claim distance * @lead <= result <= distance * @lead + distance * @spread / 100
+  claim distance * @lead <= result <= @longest(distance)
 
   width = distance * @spread / 100
   distance * @lead + rng.between(0, width.micros()) * 1us

@@ -13,12 +13,33 @@ pub type Repairer {
   repaired_at: Map<Packet, Time> = Map(),  // When a repair was last sent or heard.
   pub readonly pacer: Pacer,
 }
+  claim @pacer.lead == lead
+
   // The pacer only waits for a repair that's still to come, or it could stop adapting for good.
   claim if @pacer.waiting_on() is some(packet) { @pending.has(packet) }
 
 pub fn Repairer.new() -> Repairer { Repairer { pacer: Pacer(lead, first_spread) } }
 
 pub fn Repairer.due(self, packet: Packet) -> Time? { @pending.get(packet) }
+
+pub spec fn Repairer.last_repair(self, packet: Packet) -> Time? { @repaired_at.get(packet) }
+
+// Whether this is what a request makes of `before`. An answer that was pending stays as it was.
+// Otherwise there's a new one, timed by the distance to the asker, unless a repair was on its way.
+pub spec fn Repairer.has_offered(
+  self,
+  before: Repairer,
+  packet: Packet,
+  now: Time,
+  to_asker: Distance,
+) -> Bool {
+  if before.due(packet) is not none { return @due(packet) == before.due(packet) }
+  if before.last_repair(packet) is some(at) and now - at <= to_asker * 2 {
+    return @due(packet) is none
+  }
+
+  @due(packet) is some(due) and now + to_asker <= due <= now + @pacer.longest(to_asker)
+}
 
 // Starts the timer for an answer and returns true, unless one is running already, or the request
 // crossed a repair that was on its way to the asker.
