@@ -26,6 +26,7 @@ pub type Node {
   claim every packet: Packet { @repairer.due(packet) is none or @requester.holds(packet) }
 
 pub fn Node.new(id: NodeId, source: NodeId, rng: Rng) -> Node {
+  claim result.requester.source == source
   claim every packet: Packet { not result.holds(packet) and result.due(packet) is none }
 
   Node { distances: Distances(id), requester: Requester(source), repairer: Repairer(), rng }
@@ -78,6 +79,13 @@ pub fn Node.hear(edit self, sender: NodeId, message: Message, now: Time) -> List
     :status(status) => status.highest else 0
   })
 
+  // Each loss that this reveals gets a first wait, which goes by the distance to the source.
+  claim every packet: Packet {
+    if (old self).highest() < packet <= @highest() and not is_about(message, packet) {
+      @requester.has_noticed(packet, now, @distances)
+    }
+  }
+
   // Distances come from statuses, and from nothing else.
   claim if message is :status(status) {
     @distances.has_heard(old @distances, sender, status, now)
@@ -90,6 +98,11 @@ pub fn Node.hear(edit self, sender: NodeId, message: Message, now: Time) -> List
     if (old self).due(packet) is some(before) and before <= end_of_time {
       @due(packet) is some(after) and after > before
     }
+  }
+
+  // And not by a moment, nor without limit, but for a whole wait from now.
+  claim if message is :request(packet) and not (old self).holds(packet) {
+    @requester.has_held_back(old @requester, packet, sender, now, @distances)
   }
 
   // A repair leaves nothing to send for that packet, neither an answer nor a request.
@@ -112,7 +125,7 @@ pub fn Node.hear(edit self, sender: NodeId, message: Message, now: Time) -> List
   // A message never starts, moves or stops the timer of another packet that was known already.
   claim every packet: Packet {
     if packet <= (old self).highest() and not is_about(message, packet) {
-      @due(packet) == (old self).due(packet)
+      @due(packet) == (old self).due(packet) and @requester.has_same_timer(old @requester, packet)
     }
   }
 
@@ -120,6 +133,8 @@ pub fn Node.hear(edit self, sender: NodeId, message: Message, now: Time) -> List
   claim every packet: Packet {
     @due(packet) == (old self).due(packet) or mentions(result, packet)
   }
+
+  claim @requester.source == old @requester.source
 
   var reactions = List<Reaction>()
   match message {
@@ -160,7 +175,16 @@ pub fn Node.wake(edit self, packet: Packet, now: Time) -> Message? {
 
   claim @highest() == (old self).highest()
   claim every other: Packet { @holds(other) == (old self).holds(other) }
-  claim every other: Packet { other == packet or @due(other) == (old self).due(other) }
+  claim every other: Packet {
+    if other != packet {
+      @due(other) == (old self).due(other) and @requester.has_same_timer(old @requester, other)
+    }
+  }
+
+  claim @distances == old @distances and @requester.source == old @requester.source
+  claim if result is some(:request(_)) {
+    @requester.has_asked(old @requester, packet, now, @distances)
+  }
 
   // A false alarm changes nothing, and an answer is only sent once.
   claim if result is none { identical(self, old self) }

@@ -28,6 +28,11 @@ pub spec fn Pacer.waiting_on(self) -> Packet? {
   if @trial is some(trial) and trial.first_at is none { trial.packet } else { none }
 }
 
+// Whether the trial's round could still bring a duplicate.
+pub spec fn Pacer.is_busy(self, now: Time, farthest: Distance) -> Bool {
+  @trial is some(trial) and if trial.first_at is some(at) { now - at <= farthest * 2 } else { true }
+}
+
 // The longest wait that can be drawn.
 pub spec fn Pacer.longest(self, distance: Distance) -> Duration {
   distance * @lead + distance * @spread / 100
@@ -50,6 +55,9 @@ pub fn Pacer.begin_round(
   distance: Distance,
   farthest: Distance,
 ) {
+  // A burst of losses corrects the spread once.
+  claim if (old self).is_busy(now, farthest) { self == old self } else { @waiting_on() == packet }
+
   if @trial is some(trial) {
     first_at = trial.first_at else return
     if crossed_in_flight(first_at, now, farthest) { return }

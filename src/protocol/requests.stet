@@ -16,12 +16,12 @@ type Backoff = Int where 1 <= it <= max_backoff
 type Want { due: Time, wait: Duration, backoff: Backoff = 1, round_began: Time? = none }
 
 pub type Requester {
-  source: NodeId,
+  pub readonly source: NodeId,
   pub readonly highest: Int = 0,  // Every packet up to this one is known to exist.
   wants: Map<Packet, Want> = Map(),
   pub readonly pacer: Pacer,
 }
-  claim @highest >= 0
+  claim @highest >= 0 and @pacer.lead == lead
   claim every packet, _ in @wants { packet <= @highest }
 
   // The pacer never waits for a request that has been made already, or that will never be made.
@@ -45,10 +45,20 @@ pub fn Requester.learn_of(edit self, highest: Int, now: Time, distances: Distanc
   claim @highest == max(old @highest, highest)
   claim every packet: Packet { @holds(packet) == (old self).holds(packet) }
   claim every packet: Packet {
-    if packet <= old @highest { @due(packet) == (old self).due(packet) }
+    if packet <= old @highest { @has_same_timer(old self, packet) }
+  }
+
+  claim every packet: Packet {
+    if old @highest < packet <= highest { @has_noticed(packet, now, distances) }
   }
 
   while @highest < highest {
+    // Only the first packet of a gap can change the spread, so they all have the same window.
+    invariant @highest == old @highest or @pacer.is_busy(now, distances.farthest())
+    invariant every packet: Packet {
+      if old @highest < packet <= @highest { @has_noticed(packet, now, distances) }
+    }
+
     @highest += 1
     to_source = distances.to(@source)
     @pacer.begin_round(@highest, now, to_source, distances.farthest())
@@ -74,6 +84,13 @@ pub fn Requester.postpone(
   distances: Distances,
   edit rng: Rng,
 ) {
+  claim if (old self).due(packet) is not none {
+    @has_held_back(old self, packet, asker, now, distances)
+  }
+
+  claim every other: Packet { other == packet or @has_same_timer(old self, other) }
+  claim @pacer.spread == old @pacer.spread
+
   edit want = @wants.get(packet) else return
   to_asker = distances.to(asker)
   is_duplicate = want.round_began is some(began) and crossed_in_flight(began, now, to_asker)
@@ -109,4 +126,67 @@ pub fn Requester.wake(
 fn Want.begin_round(edit self, now: Time) {
   @round_began = now
   @backoff = min(@backoff * 2, max_backoff)
+}
+
+// The rest of this file defines what Node's claims say about a missing packet's timer.
+
+pub spec fn Requester.has_same_timer(self, before: Requester, packet: Packet) -> Bool {
+  @wants.get(packet) == before.wants.get(packet)
+}
+
+// The first wait has just begun. It's at least 2 distances from the source.
+pub spec fn Requester.has_noticed(self, packet: Packet, now: Time, distances: Distances) -> Bool {
+  to_source = distances.to(@source)
+  @wants.get(packet) is some(want)
+    and want.backoff == 1
+    and want.round_began is none
+    and to_source * 2 <= want.wait <= @pacer.longest(to_source)
+    and want.due == now + want.wait
+}
+
+// This member has just asked, and will ask again after a wait from the next window.
+pub spec fn Requester.has_asked(
+  self,
+  before: Requester,
+  packet: Packet,
+  now: Time,
+  distances: Distances,
+) -> Bool {
+  want = @wants.get(packet) else return false
+  to_source = distances.to(@source)
+  is_next_round(want, before.wants.get(packet), now)
+    and to_source * 2 * want.backoff <= want.wait <= @pacer.longest(to_source) * want.backoff
+    and want.due == now + want.wait
+}
+
+// Someone else has just asked, so a whole wait begins again. After a duplicate it's as long as the
+// last one. Otherwise it's from the next window, unless the last one was longer.
+pub spec fn Requester.has_held_back(
+  self,
+  before: Requester,
+  packet: Packet,
+  asker: NodeId,
+  now: Time,
+  distances: Distances,
+) -> Bool {
+  want = @wants.get(packet) else return false
+  was = before.wants.get(packet)
+  restart = now + want.wait
+  if not (restart <= want.due <= max(restart, was?.due else restart) + 1us) { return false }
+
+  if was is some(last)
+      and last.round_began is some(began)
+      and now - began <= distances.to(asker) * 2 {
+    return want == Want { ..last, due: want.due }
+  }
+
+  (to_source, last_wait) = (distances.to(@source), was?.wait else 0s)
+  is_next_round(want, was, now)
+    and want.wait >= max(last_wait, to_source * 2 * want.backoff)
+    and want.wait <= max(last_wait, @pacer.longest(to_source) * want.backoff)
+}
+
+// Each round's window is twice the last one's, up to 64 times the first.
+spec fn is_next_round(want: Want, was: Want?, now: Time) -> Bool {
+  want.round_began == now and want.backoff == min((was?.backoff else 1) * 2, 64)
 }
