@@ -134,6 +134,11 @@ pub fn Node.hear(edit self, sender: NodeId, message: Message, now: Time) -> List
     @due(packet) == (old self).due(packet) or mentions(result, packet)
   }
 
+  // It's told of each step exactly once, since it counts them to know when a run is over.
+  claim every reaction: Reaction {
+    result.count_of(reaction) == if took_step(old self, self, message, reaction) { 1 } else { 0 }
+  }
+
   claim @requester.source == old @requester.source
 
   var reactions = List<Reaction>()
@@ -204,9 +209,19 @@ fn Node.learn_of(edit self, highest: Int, now: Time, edit reactions: List<Reacti
     if (old self).highest() < packet <= highest { mentions(reactions, packet) }
   }
 
+  claim every reaction: Reaction {
+    reactions.count_of(reaction)
+      == (old reactions).count_of(reaction) + notices(reaction, (old self).highest(), highest)
+  }
+
   for before in @highest()..highest {
     invariant every packet: Packet {
       if @highest() < packet <= before { mentions(reactions, packet) }
+    }
+
+    invariant every reaction: Reaction {
+      reactions.count_of(reaction)
+        == (old reactions).count_of(reaction) + notices(reaction, @highest(), before)
     }
 
     reactions.push(Reaction { packet: before + 1, step: :noticed })
@@ -219,6 +234,23 @@ fn Node.receive(edit self, packet: Packet, now: Time, edit reactions: List<React
   @learn_of(packet - 1, now, edit reactions)
   if not @holds(packet) { reactions.push(Reaction { packet, step: :received }) }
   @requester.receive(packet)
+}
+
+// What each Step means, in terms of the member before and after a message.
+spec fn took_step(before: Node, after: Node, message: Message, reaction: Reaction) -> Bool {
+  packet = reaction.packet
+  match reaction.step {
+    :noticed => before.highest() < packet <= after.highest() and not after.holds(packet)
+    :postponed => message == :request(packet) and not after.holds(packet)
+    :received => after.holds(packet) and not before.holds(packet)
+    :offered => before.repairer.due(packet) is none and after.repairer.due(packet) is not none
+    :canceled => before.repairer.due(packet) is not none and after.repairer.due(packet) is none
+  }
+}
+
+// How often a reaction is among the notices for the packets after `known` and up to `highest`.
+spec fn notices(reaction: Reaction, known: Int, highest: Int) -> Int {
+  if reaction.step is :noticed and known < reaction.packet <= highest { 1 } else { 0 }
 }
 
 spec fn is_about(message: Message, packet: Packet) -> Bool {
