@@ -25,7 +25,7 @@ Repair copies that reached a holder: 3 of 12
 ```
 
 In `tmp/mend examples/thousand.txt`, a thousand listeners lose the same packets. The first loss draws
-135 requests, and the last four draw from 2 to 5 each.
+135 requests, and the last four draw from 1 to 5 each.
 
 | Option | What it does |
 |-|-|

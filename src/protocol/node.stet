@@ -155,8 +155,11 @@ pub fn Node.hear(edit self, sender: NodeId, message: Message, now: Time) -> List
       if not @holds(packet) {
         @requester.postpone(packet, sender, now, @distances, edit @rng)
         reactions.push(Reaction { packet, step: :postponed })
-      } else if @repairer.offer(packet, sender, now, @distances, edit @rng) {
-        reactions.push(Reaction { packet, step: :offered })
+      } else {
+        @requester.note_late_request(packet, now, @distances.to(sender))
+        if @repairer.offer(packet, sender, now, @distances, edit @rng) {
+          reactions.push(Reaction { packet, step: :offered })
+        }
       }
     }
     :status(status) => {

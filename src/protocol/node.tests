@@ -45,3 +45,13 @@ test "a status reveals a lost final packet, once" {
   expect node.steps(:status(source.status(1s)), 1s) == [(2, :noticed)]
   expect node.steps(:status(source.status(2s)), 2s) == []
 }
+
+test "a duplicate request widens the window, even if the repair overtook it" (is_overtaken: Bool) {
+  var node = receiver_with([2])
+  expect node.wake(1, 400ms) == :request(1)
+  if is_overtaken { _ = node.hear(2, :repair(1), 410ms) }
+  _ = node.hear(3, :request(1), 420ms)
+
+  _ = node.hear(0, :original(4), 1h)
+  expect node.requester.pacer.spread == 225
+}

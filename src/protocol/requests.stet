@@ -105,6 +105,12 @@ pub fn Requester.postpone(
   @pacer.note_heard(packet, now, to_asker)
 }
 
+// Someone has asked for a packet that this member holds. If it was missing here a moment ago, that
+// may be a duplicate which the repair overtook.
+pub fn Requester.note_late_request(edit self, packet: Packet, now: Time, to_asker: Distance) {
+  @pacer.note_heard(packet, now, to_asker)
+}
+
 // Returns true if it's time to ask for the packet, and then sets the timer to ask again.
 pub fn Requester.wake(
   edit self,
