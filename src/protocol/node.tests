@@ -1,3 +1,6 @@
+import ./adapting { PlainWindow }
+import ./peers { status_from }
+
 fn receiver_with(packets: [Packet]) -> Node {
   var node = Node(1, 0, random.new(1))
   for packet in packets { _ = node.hear(0, :original(packet), 0s) }
@@ -54,4 +57,48 @@ test "a duplicate request widens the window, even if the repair overtook it" (is
 
   _ = node.hear(0, :original(4), 1h)
   expect node.requester.pacer.spread == 225
+}
+
+// Member 1 hears from members 0, 2 and 3. Times and distances are round numbers, so that ties
+// occur.
+test "both windows adapt as a plain version's do, whatever is heard and sent" (seed: u32) {
+  var rng = random.new(seed), node = Node(1, 0, random.new(seed))
+  var requests = PlainWindow(200), repairs = PlainWindow(100)
+  var now = 0s, distances = [100ms; 4], longest: Duration? = none
+  for _ in 0..600 {
+    now += [0ms, 0ms, 10ms, 10ms, 20ms, 40ms, 200ms][rng.below(7)]
+    for known in 1..=node.highest() {
+      sent = node.wake(known, now) else continue
+      edit window = if sent is :request(_) { requests } else { repairs }
+      window.note(known, now, none)
+    }
+
+    sender = [0, 2, 3][rng.below(3)]
+    packet = max(node.highest() - 2, 1) + [0, 1, 1, 2, 2, 2, 2, 2, 3, 4][rng.below(10)]
+    message: Message = match rng.below(9) {
+      0 => :original(packet)
+      1..=3 => :repair(packet)
+      4..=7 => :request(packet)
+      else => {
+        distances[sender] = [5ms, 10ms, 20ms, 100ms][rng.below(4)]
+        longest = max(longest else 0s, distances[sender])
+        :status(status_from(distances[sender], now, packet))
+      }
+    }
+
+    farthest = longest else 100ms
+    for reaction in node.hear(sender, message, now) {
+      match reaction.step {
+        :noticed => requests.begin(reaction.packet, now, distances[0], farthest)
+        :received => requests.end(reaction.packet)
+        :offered => repairs.begin(reaction.packet, now, distances[sender], farthest)
+        :postponed | :canceled => {}
+      }
+    }
+
+    if message is :request(_) { requests.note(packet, now, distances[sender]) }
+    if message is :repair(_) { repairs.note(packet, now, distances[sender]) }
+    expect node.requester.pacer.spread == requests.spread
+    expect node.repairer.pacer.spread == repairs.spread
+  }
 }

@@ -52,3 +52,10 @@ test "a silent round changes nothing, and doesn't hold up the next trial" {
   expect pacer.spread == 800
   expect pacer.next_spread() == 900
 }
+
+test "the spread stops at 1 distance and at 1,000" {
+  (speakers, limit) = each((1, 100), (9, 100_000))
+  var pacer = Pacer(2, 800)
+  for packet in 1..=30 { pacer.play(packet, packet * 1s, speakers) }
+  expect pacer.next_spread() == limit
+}

@@ -1,0 +1,53 @@
+// A plain version of how a member's two windows adapt, written from README.md and NOTES.md. It sees
+// only what the member hears and says, and shares no code with it.
+import ./messages { Packet, Time }
+
+// A request or a repair. One that the member sent itself came from no distance.
+data Said { at: Time, distance: Duration? }
+
+data Round { packet: Packet, began: Time, distance: Duration, said: List<Said> = [] }
+
+pub type PlainWindow { pub readonly spread: Int, round: Round? = none }
+
+pub fn PlainWindow.new(spread: Int) -> PlainWindow { PlainWindow { spread } }
+
+// The member has begun a first wait for the packet, which goes by `distance`.
+pub fn PlainWindow.begin(
+  edit self,
+  packet: Packet,
+  now: Time,
+  distance: Duration,
+  farthest: Duration,
+) {
+  if @round is some(last) {
+    first = last.said.first() else return
+    if now <= first.at + farthest + farthest { return }
+
+    duplicates = last.said[1..].count(
+      said => said.distance is some(away) and said.at <= first.at + away + away
+    )
+    eighths = if duplicates > 8 { 8 } else { duplicates }
+    wanted = if duplicates > 0 {
+      @spread * (8 + eighths) / 8
+    } else if first.at - last.began > last.distance * 8 {
+      @spread / 2
+    } else {
+      (@spread * 7).ceil_div(8)
+    }
+
+    @spread = wanted.clamp(100, 100_000)
+  }
+
+  @round = Round { packet, began: now, distance }
+}
+
+pub fn PlainWindow.note(edit self, packet: Packet, at: Time, distance: Duration?) {
+  if edit @round is some(round) and round.packet == packet {
+    round.said.push(Said { at, distance })
+  }
+}
+
+// The packet has arrived, so a round in which nobody asked is forgotten.
+pub fn PlainWindow.end(edit self, packet: Packet) {
+  if @round is some(round) and round.packet == packet and round.said.is_empty() { @round = none }
+}
