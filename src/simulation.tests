@@ -128,3 +128,101 @@ test "a run that's stopped early says so" {
   outcome = run(plan, 1, 10s, event => { expect event.at <= 10s })
   expect not outcome.is_complete and outcome.ended_at == 10s
 }
+
+test "a run waits for a far holder that missed the repair, though everyone has the packet" {
+  plan = scenario.parse("""
+    source s
+    receiver holder under s 500ms
+    receiver near under holder 1ms
+    send 2 every 10ms from 10s
+    drop original 1 from holder to near
+    drop repair from holder to s
+    """)
+  expect senders(plan, events_of(plan, each(1..=3)), :repair) == ["holder", "s"]
+}
+
+test "a run ends when its last packet, request or repair has gone as far as it can" (seed: u32) {
+  plan = random_scenario(seed)
+  var last_at = 0s
+  outcome = run(plan, seed, 1h, event => {
+    if event.multicast.label.kind is :status { return }
+    if event.what is :sent { last_at = max(last_at, event.at) }
+    if event.what is :forwarded(to) {
+      last_at = max(last_at, event.at + path_delay(plan, event.site, to))
+    }
+  })
+
+  expect outcome.is_complete and outcome.ended_at == last_at
+  for entry in outcome.nodes {
+    member = entry else continue
+    for packet in 1..=plan.packet_count {
+      expect member.holds(packet) and member.due(packet) is none
+    }
+  }
+}
+
+test "every timer goes off at the time that was last announced for it" (seed: u32) {
+  var announced = Map<(NodeId, Packet), Time>()
+  for event in events_of(random_scenario(seed), seed) {
+    if event.what is :reacted(reaction, due) {
+      key = (event.site, reaction.packet)
+      if announced.swap_remove(key) is some(at) { expect at >= event.at }
+      if due is some(at) { announced[key] = at }
+    }
+
+    label = event.multicast.label
+    if event.what is :sent and label.kind is :request | :repair {
+      // Nothing announces the timer for a retry.
+      at = announced.swap_remove((event.site, label.packet else panic("it's about a packet")))
+      expect at == event.at or (at is none and label.kind is :request)
+    }
+  }
+
+  expect announced.is_empty()
+}
+
+test "packets and statuses are sent on time" (seed: u32) {
+  plan = random_scenario(seed)
+  events = events_of(plan, seed)
+  sent = events.filter(event => event.what is :sent)
+  originals = sent.filter(event => event.multicast.label.kind is :original)
+  expect originals.size == plan.packet_count
+  for index, event in originals {
+    expect event.site == source and event.multicast.label.packet == index + 1
+    expect event.at == plan.start + plan.packet_interval * index
+  }
+
+  ended_at = events[events.size - 1].at
+  for id, site in plan.tree.sites {
+    own = sent.filter(event => event.site == id)
+    times = own.filter(event => event.multicast.label.kind is :status).map(event => event.at)
+    if site.role is :router { expect own.is_empty() }
+    if site.role is :member {
+      expect ended_at <= (times.last() else 0s) + plan.status_interval
+    }
+
+    for index, at in times {
+      expect at < plan.status_interval * (index + 1)
+      expect at == times[0] + plan.status_interval * index
+    }
+  }
+}
+
+test "stopping a run changes nothing before that, and includes that very moment" (seed: u32) {
+  plan = random_scenario(seed)
+  whole = events_of(plan, seed)
+  ended_at = run(plan, seed, 1h, _ => {}).ended_at
+  until = each(0s, whole[whole.size / 2].at, max(ended_at - 1us, 0s), ended_at)
+
+  var events = List<Event>()
+  outcome = run(plan, seed, until, event => events.push(event))
+  expect events.size == whole.count(event => event.at <= until) and events == whole[..events.size]
+  expect outcome.ended_at == until and outcome.is_complete == (until == ended_at)
+}
+
+test "things that are due at the same instant happen in the order that they were scheduled" {
+  plan = scenario.parse("source s\nreceivers 20 a under s 10ms\nsend 3 every 10ms")
+  originals = events_of(plan, 1).filter(event => event.multicast.label.kind is :original)
+  events = originals.filter(event => event.at == 3010ms and event.what is :sent | :heard)
+  expect events.map(event => Int(event.site)) == List.filled_by(20, index => index + 1) + [0]
+}
