@@ -2,7 +2,7 @@
 import random
 import ./losses { Label, Losses }
 import ./protocol/messages { Message, NodeId, Packet, Time, end_of_time }
-import ./protocol/node { Node, Reaction }
+import ./protocol/node { Node, Reaction, answers_added }
 import ./scenario { Scenario }
 import ./tree { source }
 
@@ -31,8 +31,19 @@ pub data Outcome {
 pub fn run<E>(plan: Scenario, seed: Int, until: Time, observe: fn(Event) fails E) -> Outcome {
   require until <= end_of_time
 
+  // A run isn't finished while anyone is still waiting to answer.
+  claim if succeeds and result.is_complete {
+    every entry in result.nodes {
+      if entry is some(member) {
+        every packet: Packet { member.repairer.due(packet) is none }
+      }
+    }
+  }
+
   var world = World(plan, seed)
   while not world.is_complete() {
+    invariant world.uncounted_answers() == 0
+
     entry = world.agenda.pop(comes_before) else panic("the source's next status is on the agenda")
     world.now = min(entry.at, until)
     if entry.at > until { break }
@@ -71,9 +82,13 @@ type World {
 }
 
 fn World.new(plan: Scenario, seed: Int) -> World {
+  claim result.uncounted_answers() == 0
+
   var world = World { plan, losses: Losses(plan.rules), unsent_packets: plan.packet_count }
   world.schedule(plan.start, source, :publish)
   for id, site in plan.tree.sites {
+    invariant world.uncounted_answers() == 0
+
     match site.role {
       :router => world.nodes.push(none)
       :member => {
@@ -94,6 +109,15 @@ fn World.is_complete(self) -> Bool {
     and @copies_in_flight == 0
 }
 
+// How far `pending_answers` is from what the members themselves have pending.
+spec fn World.uncounted_answers(self) -> Int { @nodes.sum(answers_of) - @pending_answers }
+
+spec fn answers_of(entry: Node?) -> Int {
+  claim result >= 0
+
+  if entry is some(member) { member.repairer.pending_count() } else { 0 }
+}
+
 fn World.member(self, id: NodeId) -> edit Node { @nodes[id] else panic("only members have timers") }
 
 fn World.schedule(edit self, at: Time, site: NodeId, take job: Job) {
@@ -102,6 +126,8 @@ fn World.schedule(edit self, at: Time, site: NodeId, take job: Job) {
 }
 
 fn World.perform<E>(edit self, site: NodeId, job: Job, observe: fn(Event) fails E) {
+  claim if succeeds { @uncounted_answers() == (old self).uncounted_answers() }
+
   match job {
     :arrive(envelope, from) => {
       if envelope.message is not :status(_) { @copies_in_flight -= 1 }
@@ -166,11 +192,18 @@ fn World.deliver<E>(
   envelope: Frozen<Envelope>,
   observe: fn(Event) fails E,
 ) {
+  claim if succeeds { @uncounted_answers() == (old self).uncounted_answers() }
+
   multicast = envelope.multicast
   observe(Event { at: @now, site, multicast, what: :heard })
 
   reactions = @member(site).hear(multicast.sender, envelope.message, @now)
-  for reaction in reactions {
+  for index, reaction in reactions {
+    invariant @uncounted_answers()
+      == (old self).uncounted_answers()
+        + answers_added(reactions)
+        - answers_added(reactions[..index])
+
     match reaction.step {
       :received => @undelivered_packets -= 1
       :offered => @pending_answers += 1

@@ -26,7 +26,7 @@ pub type Node {
   claim every packet: Packet { @repairer.due(packet) is none or @requester.holds(packet) }
 
 pub fn Node.new(id: NodeId, source: NodeId, rng: Rng) -> Node {
-  claim result.requester.source == source
+  claim result.requester.source == source and result.repairer.pending_count() == 0
   claim every packet: Packet { not result.holds(packet) and result.due(packet) is none }
 
   Node { distances: Distances(id), requester: Requester(source), repairer: Repairer(), rng }
@@ -139,6 +139,7 @@ pub fn Node.hear(edit self, sender: NodeId, message: Message, now: Time) -> List
     result.count_of(reaction) == if took_step(old self, self, message, reaction) { 1 } else { 0 }
   }
 
+  claim @repairer.pending_count() == (old @repairer).pending_count() + answers_added(result)
   claim @requester.source == old @requester.source
 
   var reactions = List<Reaction>()
@@ -197,6 +198,8 @@ pub fn Node.wake(edit self, packet: Packet, now: Time) -> Message? {
   // A false alarm changes nothing, and an answer is only sent once.
   claim if result is none { identical(self, old self) }
   claim if result is some(:repair(_)) { @due(packet) is none }
+  claim @repairer.pending_count()
+    == (old @repairer).pending_count() - if result is some(:repair(_)) { 1 } else { 0 }
   claim every other: Packet {
     @repairer.last_repair(other)
       == if result == :repair(other) { now } else { (old @repairer).last_repair(other) }
@@ -217,7 +220,10 @@ fn Node.learn_of(edit self, highest: Int, now: Time, edit reactions: List<Reacti
       == (old reactions).count_of(reaction) + notices(reaction, (old self).highest(), highest)
   }
 
+  claim answers_added(reactions) == answers_added(old reactions)
+
   for before in @highest()..highest {
+    invariant answers_added(reactions) == answers_added(old reactions)
     invariant every packet: Packet {
       if @highest() < packet <= before { mentions(reactions, packet) }
     }
@@ -237,6 +243,10 @@ fn Node.receive(edit self, packet: Packet, now: Time, edit reactions: List<React
   @learn_of(packet - 1, now, edit reactions)
   if not @holds(packet) { reactions.push(Reaction { packet, step: :received }) }
   @requester.receive(packet)
+}
+
+pub spec fn answers_added(reactions: [Reaction]) -> Int {
+  reactions.count(each => each.step is :offered) - reactions.count(each => each.step is :canceled)
 }
 
 // What each Step means, in terms of the member before and after a message.

@@ -22,6 +22,15 @@ pub fn Repairer.new() -> Repairer { Repairer { pacer: Pacer(lead, first_spread) 
 
 pub fn Repairer.due(self, packet: Packet) -> Time? { @pending.get(packet) }
 
+pub spec fn Repairer.pending_count(self) -> Int {
+  claim result >= 0
+  claim if result == 0 {
+    every packet: Packet { @due(packet) is none }
+  }
+
+  @pending.size
+}
+
 pub spec fn Repairer.last_repair(self, packet: Packet) -> Time? { @repaired_at.get(packet) }
 
 // Whether this is what a request makes of `before`. An answer that was pending stays as it was.
