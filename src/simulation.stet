@@ -1,8 +1,10 @@
 // Runs a Node at each member of a tree, and carries their messages link by link in simulated time.
+part proofs/simulation
+
 import random
 import ./losses { Label, Losses }
 import ./protocol/messages { Message, NodeId, Packet, Time, end_of_time }
-import ./protocol/node { Node, Reaction, answers_added }
+import ./protocol/node { Node, Reaction, answers_added, packets_added }
 import ./scenario { Scenario }
 import ./tree { source }
 
@@ -40,9 +42,21 @@ pub fn run<E>(plan: Scenario, seed: Int, until: Time, observe: fn(Event) fails E
     }
   }
 
+  // Nor until every member holds every packet.
+  claim if succeeds and result.is_complete {
+    every entry in result.nodes {
+      if entry is some(member) {
+        every packet: Packet { member.holds(packet) == (packet <= plan.packet_count) }
+      }
+    }
+  }
+
   var world = World(plan, seed)
   while not world.is_complete() {
     invariant world.uncounted_answers() == 0
+    invariant world.plan.packet_count == plan.packet_count
+      and world.is_causal()
+      and world.uncounted_packets() == 0
 
     entry = world.agenda.pop(comes_before) else panic("the source's next status is on the agenda")
     world.now = min(entry.at, until)
@@ -50,6 +64,7 @@ pub fn run<E>(plan: Scenario, seed: Int, until: Time, observe: fn(Event) fails E
     world.perform(entry.site, entry.job, observe)
   }
 
+  proof all_full(world.nodes, world.published())
   Outcome {
     ended_at: world.now,
     is_complete: world.is_complete(),
@@ -82,12 +97,17 @@ type World {
 }
 
 fn World.new(plan: Scenario, seed: Int) -> World {
-  claim result.uncounted_answers() == 0
+  claim result.uncounted_answers() == 0 and result.uncounted_packets() == 0
+  claim result.plan.packet_count == plan.packet_count and result.is_causal()
 
   var world = World { plan, losses: Losses(plan.rules), unsent_packets: plan.packet_count }
   world.schedule(plan.start, source, :publish)
   for id, site in plan.tree.sites {
     invariant world.uncounted_answers() == 0
+    invariant world.nodes.sum(held_by) == 0 and world.published() == 0
+    invariant world.nodes.count(entry => entry is not none)
+      == plan.tree.sites[..id].count(each => each.role is :member)
+    invariant world.nodes_are_causal() and world.agenda_is_causal()
 
     match site.role {
       :router => world.nodes.push(none)
@@ -109,24 +129,22 @@ fn World.is_complete(self) -> Bool {
     and @copies_in_flight == 0
 }
 
-// How far `pending_answers` is from what the members themselves have pending.
-spec fn World.uncounted_answers(self) -> Int { @nodes.sum(answers_of) - @pending_answers }
-
-spec fn answers_of(entry: Node?) -> Int {
-  claim result >= 0
-
-  if entry is some(member) { member.repairer.pending_count() } else { 0 }
-}
-
 fn World.member(self, id: NodeId) -> edit Node { @nodes[id] else panic("only members have timers") }
 
 fn World.schedule(edit self, at: Time, site: NodeId, take job: Job) {
+  claim if (old self).agenda_is_causal() and is_causal(site, job, @published()) {
+    @agenda_is_causal()
+  }
+
   @agenda.push(Entry { at, order: @entry_count, site, job }, comes_before)
   @entry_count += 1
 }
 
 fn World.perform<E>(edit self, site: NodeId, job: Job, observe: fn(Event) fails E) {
   claim if succeeds { @uncounted_answers() == (old self).uncounted_answers() }
+  claim if succeeds and (old self).is_causal() and is_causal(site, job, (old self).published()) {
+    @is_causal() and @uncounted_packets() == (old self).uncounted_packets()
+  }
 
   match job {
     :arrive(envelope, from) => {
@@ -158,6 +176,10 @@ fn World.multicast<E>(
   take message: Message,
   observe: fn(Event) fails E,
 ) {
+  claim if (old self).agenda_is_causal() and message.highest() <= @published() {
+    @agenda_is_causal()
+  }
+
   multicast = Multicast { serial: @multicast_count, sender, label: Label.of(message) }
   @multicast_count += 1
   observe(Event { at: @now, site: sender, multicast, what: :sent })
@@ -172,8 +194,16 @@ fn World.forward<E>(
   came_from: NodeId?,
   observe: fn(Event) fails E,
 ) {
+  claim if (old self).agenda_is_causal() and envelope.message.highest() <= @published() {
+    @agenda_is_causal()
+  }
+
   multicast = envelope.multicast
   for link in @plan.tree.sites[site].links {
+    invariant if (old self).agenda_is_causal() and envelope.message.highest() <= @published() {
+      @agenda_is_causal()
+    }
+
     if link.to == came_from { continue }
     if @losses.drops(multicast.label, site, link.to, @now) {
       observe(Event { at: @now, site, multicast, what: :dropped(link.to) })
@@ -193,6 +223,10 @@ fn World.deliver<E>(
   observe: fn(Event) fails E,
 ) {
   claim if succeeds { @uncounted_answers() == (old self).uncounted_answers() }
+  claim if succeeds { @uncounted_packets() == (old self).uncounted_packets() }
+  claim if succeeds and (old self).is_causal() and envelope.message.highest() <= @published() {
+    @is_causal()
+  }
 
   multicast = envelope.multicast
   observe(Event { at: @now, site, multicast, what: :heard })
@@ -203,6 +237,8 @@ fn World.deliver<E>(
       == (old self).uncounted_answers()
         + answers_added(reactions)
         - answers_added(reactions[..index])
+    invariant @undelivered_packets == old @undelivered_packets - packets_added(reactions[..index])
+    invariant if (old self).agenda_is_causal() { @agenda_is_causal() }
 
     match reaction.step {
       :received => @undelivered_packets -= 1

@@ -21,3 +21,11 @@ pub data Status {
 }
 
 pub type Message = original(Packet) | request(Packet) | repair(Packet) | status(Status)
+
+// The highest packet number that a message has, or 0.
+pub spec fn Message.highest(self) -> Int {
+  match self {
+    :original(packet) | :request(packet) | :repair(packet) => packet
+    :status(status) => status.highest else 0
+  }
+}

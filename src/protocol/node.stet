@@ -26,7 +26,8 @@ pub type Node {
   claim every packet: Packet { @repairer.due(packet) is none or @requester.holds(packet) }
 
 pub fn Node.new(id: NodeId, source: NodeId, rng: Rng) -> Node {
-  claim result.requester.source == source and result.repairer.pending_count() == 0
+  claim result.requester.source == source and result.highest() == 0
+  claim result.requester.held_count() == 0 and result.repairer.pending_count() == 0
   claim every packet: Packet { not result.holds(packet) and result.due(packet) is none }
 
   Node { distances: Distances(id), requester: Requester(source), repairer: Repairer(), rng }
@@ -48,6 +49,7 @@ pub fn Node.due(self, packet: Packet) -> Time? {
 // Makes the next packet. Only the source does this.
 pub fn Node.publish(edit self) -> Packet {
   claim result == (old self).highest() + 1 and @highest() == result
+  claim @requester.held_count() == (old @requester).held_count() + 1
   claim every packet: Packet {
     @holds(packet) == ((old self).holds(packet) or packet == result)
   }
@@ -74,10 +76,7 @@ pub fn Node.hear(edit self, sender: NodeId, message: Message, now: Time) -> List
   }
 
   // A packet is known of as soon as any message has its number or a later one.
-  claim @highest() == max((old self).highest(), match message {
-    :original(packet) | :request(packet) | :repair(packet) => packet
-    :status(status) => status.highest else 0
-  })
+  claim @highest() == max((old self).highest(), message.highest())
 
   // Each loss that this reveals gets a first wait, which goes by the distance to the source.
   claim every packet: Packet {
@@ -140,6 +139,7 @@ pub fn Node.hear(edit self, sender: NodeId, message: Message, now: Time) -> List
   }
 
   claim @repairer.pending_count() == (old @repairer).pending_count() + answers_added(result)
+  claim @requester.held_count() == (old @requester).held_count() + packets_added(result)
   claim @requester.source == old @requester.source
 
   var reactions = List<Reaction>()
@@ -183,6 +183,7 @@ pub fn Node.wake(edit self, packet: Packet, now: Time) -> Message? {
     }
 
   claim @highest() == (old self).highest()
+  claim @requester.held_count() == (old @requester).held_count()
   claim every other: Packet { @holds(other) == (old self).holds(other) }
   claim every other: Packet {
     if other != packet {
@@ -221,9 +222,11 @@ fn Node.learn_of(edit self, highest: Int, now: Time, edit reactions: List<Reacti
   }
 
   claim answers_added(reactions) == answers_added(old reactions)
+  claim packets_added(reactions) == packets_added(old reactions)
 
   for before in @highest()..highest {
     invariant answers_added(reactions) == answers_added(old reactions)
+    invariant packets_added(reactions) == packets_added(old reactions)
     invariant every packet: Packet {
       if @highest() < packet <= before { mentions(reactions, packet) }
     }
@@ -247,6 +250,10 @@ fn Node.receive(edit self, packet: Packet, now: Time, edit reactions: List<React
 
 pub spec fn answers_added(reactions: [Reaction]) -> Int {
   reactions.count(each => each.step is :offered) - reactions.count(each => each.step is :canceled)
+}
+
+pub spec fn packets_added(reactions: [Reaction]) -> Int {
+  reactions.count(each => each.step is :received)
 }
 
 // What each Step means, in terms of the member before and after a message.

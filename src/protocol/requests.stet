@@ -38,11 +38,20 @@ pub fn Requester.holds(self, packet: Packet) -> Bool {
   packet <= @highest and not @wants.has(packet)
 }
 
+pub spec fn Requester.held_count(self) -> Int {
+  claim result <= @highest
+  claim if result == @highest {
+    every packet: Packet { @holds(packet) == (packet <= @highest) }
+  }
+
+  @highest - @wants.size
+}
+
 pub fn Requester.due(self, packet: Packet) -> Time? { @wants.get(packet)?.due }
 
 // Starts a timer for each packet up to `highest` that hadn't been heard of.
 pub fn Requester.learn_of(edit self, highest: Int, now: Time, distances: Distances, edit rng: Rng) {
-  claim @highest == max(old @highest, highest)
+  claim @highest == max(old @highest, highest) and @held_count() == (old self).held_count()
   claim every packet: Packet { @holds(packet) == (old self).holds(packet) }
   claim every packet: Packet {
     if packet <= old @highest { @has_same_timer(old self, packet) }
