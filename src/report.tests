@@ -1,4 +1,6 @@
+import ./retelling { Retelling, words_of }
 import ./samples { random_scenario }
+import ./simulation { Event }
 
 // The words of each line that's about a packet.
 fn rows_for(table_text: Str, packet: Int) -> List<List<Text>> {
@@ -27,4 +29,18 @@ test "each row of the summary adds up that packet's details, wherever the run st
     expect rows_for(summary, packet)[0].last_items(5).map(microseconds)
       == [rows.size, unnoticed, least, delays.sum() / delays.size, most]
   }
+}
+
+test "every word of the report agrees with a plain retelling, wherever the run stops" (seed: u32) {
+  plan = random_scenario(seed)
+  var records = Ledger(), events = List<Event>()
+  outcome = simulation.run(plan, seed, each(1s, 2500ms, 1h), event => {
+    records.record(event)
+    events.push(event)
+  })
+
+  findings = Report { tree: plan.tree, ledger: records, outcome }
+  plain = Retelling(plan, events)
+  expect words_of(findings.summary()) == plain.summary(outcome.is_complete, outcome.ended_at)
+  expect words_of(findings.details()) == plain.details()
 }

@@ -1,6 +1,7 @@
 // Generated scenarios, and a way to record a run, for the tests of several modules.
 import random
 import ./losses { Kind }
+import ./protocol/messages { NodeId }
 import ./scenario { Scenario }
 import ./simulation { Event }
 
@@ -39,4 +40,11 @@ pub fn events_of(plan: Scenario, seed: Int) -> List<Event> {
   outcome = simulation.run(plan, seed, 1h, event => events.push(event))
   expect outcome.is_complete
   events
+}
+
+// The true distance. A site's first link leads to its parent, which has a lower id.
+pub fn path_delay(plan: Scenario, a: NodeId, b: NodeId) -> Duration {
+  if a == b { return 0s }
+  up = plan.tree.sites[max(a, b)].links[0]
+  up.delay + path_delay(plan, min(a, b), up.to)
 }

@@ -1,16 +1,9 @@
 import ./losses { Kind }
-import ./samples { events_of, random_scenario }
+import ./samples { events_of, path_delay, random_scenario }
 
 fn senders(plan: Scenario, events: [Event], kind: Kind) -> List<Text> {
   sent = events.filter(event => event.what is :sent and event.multicast.label.kind == kind)
   sent.map(event => "{plan.tree.name(event.site)}")
-}
-
-// The true distance. A site's first link leads to its parent, which has a lower id.
-fn path_delay(plan: Scenario, a: NodeId, b: NodeId) -> Duration {
-  if a == b { return 0s }
-  up = plan.tree.sites[max(a, b)].links[0]
-  up.delay + path_delay(plan, min(a, b), up.to)
 }
 
 const chain = """
