@@ -30,3 +30,10 @@ test "an outage includes its start and not its end" {
     expect losses.drops(Label { kind: :status }, 0, 1, at) == is_lost
   }
 }
+
+test "a rule for some packets never drops a status, though one for all messages does" {
+  for_packets = Rule { ..on_first_link, packets: PacketRange { first: 1, last: 9 } }
+  var losses = Losses([for_packets, Rule { ..on_first_link, line_number: 2 }])
+  expect losses.drops(Label { kind: :status }, 0, 1, 0s)
+  expect losses.idle_lines() == [1]
+}

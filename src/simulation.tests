@@ -1,4 +1,4 @@
-import ./losses { Kind }
+import ./losses { Kind, Rule }
 import ./samples { events_of, path_delay, random_scenario }
 
 fn senders(plan: Scenario, events: [Event], kind: Kind) -> List<Text> {
@@ -218,4 +218,58 @@ test "things that are due at the same instant happen in the order that they were
   originals = events_of(plan, 1).filter(event => event.multicast.label.kind is :original)
   events = originals.filter(event => event.at == 3010ms and event.what is :sent | :heard)
   expect events.map(event => Int(event.site)) == List.filled_by(20, index => index + 1) + [0]
+}
+
+// Whether a rule would drop a message, given the labels of those that it has dropped already.
+fn would_drop(rule: Rule, dropped: [Label], event: Event, to: NodeId) -> Bool {
+  label = event.multicast.label
+  if (rule.from, rule.to) != (event.site, to) or (rule.kind else label.kind) != label.kind {
+    return false
+  }
+
+  if rule.packets is some(range) and not (range.first <= (label.packet else 0) <= range.last) {
+    return false
+  }
+
+  match rule.extent {
+    :times(limit) => dropped.count(earlier => earlier == label) < limit
+    :during(start, end) => start <= event.at < end
+  }
+}
+
+test "a link loses just what the script says, and the idle lines are the others" (seed: u32) {
+  plan = random_scenario(seed)
+  positions = List.filled_by(plan.rules.size, at => at)
+  var dropped = List.filled(plan.rules.size, List<Label>())
+  outcome = run(plan, seed, 1h, event => {
+    :forwarded(to) | :dropped(to) = event.what else return
+    charged = positions.first_where(at => would_drop(plan.rules[at], dropped[at], event, to))
+    expect (event.what is :dropped(_)) == (charged is not none)
+    if charged is some(at) { dropped[at].push(event.multicast.label) }
+  })
+
+  idle = positions.filter(at => dropped[at].is_empty())
+  expect outcome.idle_lines == idle.map(at => plan.rules[at].line_number)
+}
+
+test "a message that isn't dropped reaches every site, and every member hears it" (seed: u32) {
+  plan = random_scenario(seed)
+  events = events_of(plan, seed).filter(event => event.multicast.label.kind is not :status)
+  for _, journey in events.group_by(event => event.multicast.serial) {
+    sender = journey[0].site
+    reached = journey.filter_map(event => if event.what is :forwarded(to) { to } else { none })
+    for id, site in plan.tree.sites {
+      here = journey.filter(event => event.site == id)
+      onward = if id == sender {
+        site.links.size
+      } else if reached.has(id) {
+        site.links.size - 1
+      } else {
+        0
+      }
+
+      expect here.count(event => event.what is :forwarded(_) | :dropped(_)) == onward
+      expect here.any(event => event.what is :heard) == (site.role is :member and reached.has(id))
+    }
+  }
 }
