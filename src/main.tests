@@ -55,6 +55,28 @@ test "a run that's stopped early lists what's missing, and exits with 1" with sc
   })
 }
 
+test "--until takes any time from 0s to 100 years" with scenarios {
+  with_tool(() => {
+    at_once = run_command("branch.txt --until 0s")
+    expect at_once.exit_code == 1 and at_once.stdout.starts_with("Sent 0 packets to 6 receivers,")
+    expect run_command("branch.txt --until 876000h") == run_command("branch.txt")
+  })
+}
+
+test "a run that outlasts 100 years stops there, unfinished" with scenarios {
+  input = """
+    source s
+    receiver a under s 876000h
+    send 1 every 1s from 1s
+    status every 876000h
+    """
+  with_tool(() => {
+    stopped = run_command("-", input: input)
+    expect stopped.exit_code == 1 and stopped.stdout.contains("\nPacket 1 hasn't reached a.\n")
+    expect stopped.stdout.contains("stopped unfinished at 3153600000000.000 ms.\n")
+  })
+}
+
 test "a loss rule that drops nothing is pointed out" with scenarios {
   with_tool(() => {
     quiet = run_command("-", input: pair + "drop original 1 from a to s")
@@ -73,6 +95,23 @@ test "bad input exits with 2" with scenarios {
     expect run_command(arguments, input: input)
       == CommandResult { exit_code: 2, stderr: "mend: {message}\n" }
     expect run_command("branch.txt --until 900000h").exit_code == 2
+  })
+}
+
+test "a scenario that isn't UTF-8 is refused" with scenarios {
+  with_tool(() => {
+    scenarios.write_file("binary", [u8(0xff)])
+    expect run_command("binary")
+      == CommandResult { exit_code: 2, stderr: "mend: the scenario isn't UTF-8\n" }
+  })
+}
+
+test "--trace names a status that's lost, or that reveals a loss" with scenarios {
+  script = "drop original 2 from s to a\ndrop status from a to s"
+  with_tool(() => {
+    lines = run_command("- --trace", input: pair + script).stdout
+    expect lines.count("  a loses a's status on the link to s\n") == 1
+    expect lines.count("  a hears s's status: misses 2, and will ask at ") == 1
   })
 }
 

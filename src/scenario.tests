@@ -20,6 +20,15 @@ test "a group of receivers is numbered, and spread over its delays" {
   expect read.tree.sites[0].links.map(link => link.delay) == [2ms, 3500us, 5ms, 7ms]
 }
 
+test "a pair of receivers is at the two ends of its range" {
+  read = parse("source s\nreceivers 2 h under s 2ms..5ms\nsend 1 every 1s")
+  expect read.tree.sites.map(site => site.from_source) == [0s, 2ms, 5ms]
+}
+
+test "a name may have letters, digits, '-', '_' and '.'" {
+  expect parse("source Az-09_.\nsend 1 every 1s").tree.name(0) == "Az-09_."
+}
+
 test "each form of a loss rule is read" {
   plain = Rule { line_number: 4, from: 1, to: 2 }
   (line, rule) = each(
@@ -45,6 +54,11 @@ test "a mistake is reported with its line" {
       "status every -1s",
       "expected a time such as 20ms or 1.5s, of at most 100 years, but found '-1s'",
     ),
+    (
+      "router a,b under r 1ms",
+      "expected a name made of ASCII letters, digits, '-', '_' and '.', but found 'a,b'",
+    ),
+    ("listen", "expected router, receiver, receivers, send, status or drop, but found 'listen'"),
     ("drop original 1 from s to a", "no link joins 's' and 'a'"),
     ("drop original 3..2 from s to r", "the range '3..2' runs backward"),
     ("drop status 1 from s to r", "expected 'from', but found '1'"),
@@ -65,6 +79,24 @@ test "a scenario needs its source first, and one stream that ends in time" {
 
   expect parse("{opening}send 9223372036854775807 every 1h") fails InvalidScenario {
     line_number: none,
+    ..,
+  }
+}
+
+test "a scenario has one status interval, and nothing follows the source's name" {
+  expect parse("{opening}status every 1s\nstatus every 2s") fails InvalidScenario {
+    line_number: 5,
+    message: "there's already a 'status' line",
+  }
+
+  expect parse("source s t\nsend 1 every 1s") fails InvalidScenario { line_number: 1, .. }
+}
+
+test "the last packet may be sent at 100 years, and no later" {
+  expect parse("{opening}send 1 every 1s from 876000h").start == end_of_time
+  expect parse("{opening}send 3 every 438000h from 0s").packet_count == 3
+  expect parse("{opening}send 3 every 438000h from 1us") fails InvalidScenario {
+    message: "the last packet would be sent after more than 100 years",
     ..,
   }
 }
