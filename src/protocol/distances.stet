@@ -18,7 +18,11 @@ pub type Distances {
     if entry is some(distance) { @longest is some(longest) and distance <= longest }
   }
 
-pub fn Distances.new(own_id: NodeId) -> Distances { Distances { own_id } }
+pub fn Distances.new(own_id: NodeId) -> Distances {
+  claim result.farthest() == 100ms and every peer: NodeId { result.to(peer) == 100ms }
+
+  Distances { own_id }
+}
 
 pub fn Distances.to(self, peer: NodeId) -> Distance {
   if peer < @measured.size and @measured[peer] is some(distance) { distance } else { first_guess }

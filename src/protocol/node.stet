@@ -26,7 +26,8 @@ pub type Node {
   claim every packet: Packet { @repairer.due(packet) is none or @requester.holds(packet) }
 
 pub fn Node.new(id: NodeId, source: NodeId, rng: Rng) -> Node {
-  claim result.requester.source == source and result.highest() == 0
+  claim result.requester.source == source and result.distances == Distances(id)
+  claim result.highest() == 0
   claim result.requester.held_count() == 0 and result.repairer.pending_count() == 0
   claim every packet: Packet { not result.holds(packet) and result.due(packet) is none }
 
@@ -138,8 +139,10 @@ pub fn Node.hear(edit self, sender: NodeId, message: Message, now: Time) -> List
     result.count_of(reaction) == if took_step(old self, self, message, reaction) { 1 } else { 0 }
   }
 
+  // So the steps add up to the change in what it holds, and in what it has yet to answer.
   claim @repairer.pending_count() == (old @repairer).pending_count() + answers_added(result)
   claim @requester.held_count() == (old @requester).held_count() + packets_added(result)
+
   claim @requester.source == old @requester.source
 
   var reactions = List<Reaction>()
@@ -192,6 +195,8 @@ pub fn Node.wake(edit self, packet: Packet, now: Time) -> Message? {
   }
 
   claim @distances == old @distances and @requester.source == old @requester.source
+
+  // A request is followed by a wait from the next window.
   claim if result is some(:request(_)) {
     @requester.has_asked(old @requester, packet, now, @distances)
   }
