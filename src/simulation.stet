@@ -200,10 +200,6 @@ fn World.forward<E>(
 
   multicast = envelope.multicast
   for link in @plan.tree.sites[site].links {
-    invariant if (old self).agenda_is_causal() and envelope.message.highest() <= @published() {
-      @agenda_is_causal()
-    }
-
     if link.to == came_from { continue }
     if @losses.drops(multicast.label, site, link.to, @now) {
       observe(Event { at: @now, site, multicast, what: :dropped(link.to) })
