@@ -37,3 +37,9 @@ test "a rule for some packets never drops a status, though one for all messages 
   expect losses.drops(Label { kind: :status }, 0, 1, 0s)
   expect losses.idle_lines() == [1]
 }
+
+test "idle lines are listed in order, whatever links they're about" {
+  backward = Rule { line_number: 2, from: 1, to: 0 }
+  losses = Losses([on_first_link, backward, Rule { ..on_first_link, line_number: 3 }])
+  expect losses.idle_lines() == [1, 2, 3]
+}
