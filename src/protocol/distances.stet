@@ -28,7 +28,12 @@ pub fn Distances.to(self, peer: NodeId) -> Distance {
   if peer < @measured.size and @measured[peer] is some(distance) { distance } else { first_guess }
 }
 
-pub fn Distances.farthest(self) -> Distance { @longest else first_guess }
+pub fn Distances.farthest(self) -> Distance {
+  claim every entry in @measured { (entry else result) <= result }
+  claim @longest is none or @longest == result
+
+  @longest else first_guess
+}
 
 pub fn Distances.hear(edit self, peer: NodeId, status: Status, now: Time) {
   claim @has_heard(old self, peer, status, now)

@@ -30,6 +30,7 @@ pub fn Node.new(id: NodeId, source: NodeId, rng: Rng) -> Node {
   claim result.highest() == 0
   claim result.requester.held_count() == 0 and result.repairer.pending_count() == 0
   claim every packet: Packet { not result.holds(packet) and result.due(packet) is none }
+  claim every packet: Packet { result.repairer.last_repair(packet) is none }
 
   Node { distances: Distances(id), requester: Requester(source), repairer: Repairer(), rng }
 }
@@ -56,6 +57,7 @@ pub fn Node.publish(edit self) -> Packet {
   }
 
   claim every packet: Packet { @due(packet) == (old self).due(packet) }
+  claim @distances == old @distances and identical(@repairer, old @repairer)
 
   next = @highest() + 1
   @requester.receive(next)
