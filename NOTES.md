@@ -23,6 +23,7 @@
 - A holder ignores a request that comes within a round trip of a repair, since the two crossed.
 - A window at most doubles or halves in a round, and a burst of losses counts as one round. Its
   width stays between 1 and 1,000 distances.
+- A duplicate request counts toward its round even if it arrives after the repair.
 - Wide windows have a price. After many shared losses, a receiver that loses a packet alone waits
   long, since it can't know that nobody else will ask. Each such round halves its window.
 - A `drop` rule looks at a message as it enters the link. `during` includes its start and not its

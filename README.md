@@ -81,22 +81,41 @@ are the source and the receivers, and every message goes to all of them.
 
 Proved of one member, for any messages in any order:
 
-- It holds a packet exactly when it has published it, or heard the original or a repair.
+- It holds a packet exactly when it has published it, or heard the original or a repair. It only
+  repairs what it holds, and only asks for what it lacks.
 - It knows of a packet as soon as a status or any other message has that number or a later one.
 - Every packet that it knows of and lacks has a request timer, and waking it when that's due gives a
-  request. It tells its driver of every timer that a message changes.
-- Hearing a request for a packet that it was missing makes that timer later (within a century).
+  request. The first wait lies in the window for its distance from the source. Each retry's lies in
+  a window that's doubled once more, up to 64 times the first.
+- Hearing a request for a missing packet starts a whole new wait, which is no shorter than the last,
+  and makes the timer later (within a century). The window doubles as for a retry, unless the request
+  came within a round trip of the one that began the round. The timer ends up at most a microsecond
+  past its old time or the end of that wait, whichever is later.
+- A holder that's asked sets a timer in the window for its distance from the asker. The exceptions
+  are that an answer is pending already, or that it sent or heard a repair within a round trip.
 - Hearing a repair leaves it no answer or request pending for that packet.
-- It only repairs what it holds, and only asks for what it lacks.
+- No message moves or stops another packet's timer. The member tells its driver of every timer that
+  a message changes, and of each step that it takes, once.
+- Only a status changes a distance, and only the sender's. An echo gives the exact distance on a
+  symmetric path, whatever the clocks read (within a century). The farthest is the longest measured.
+- Its adapting never stalls by waiting for a message that it has sent already, or has no timer for.
 
-Three formulas are proved too. A first wait lies in its window. An echo gives the exact distance
-on a symmetric path, whatever the clocks read. A round's duplicates widen the window, and their
-absence narrows it, within fixed limits. That they're fed the right distances, echoes and counts of
-duplicates is only tested.
+Proved of the simulation: a run only counts as finished if every member holds every packet and nobody
+has an answer pending. That a run does finish, so that everyone gets everything, is only tested.
 
-Also only tested: that a holder offers to answer, the simulated network and its alarms, the scenario
-reader, the report, that duplicates die down, and that everyone gets every packet in the end. The
-tests include generated trees that lose every kind of message.
+The formula for adapting is proved too. A round's duplicates widen the window, and their absence
+narrows it, within fixed limits. Counting those duplicates, judging a round slow and applying the
+formula are only tested, against a plain version. So is that duplicates die down, on a few trees.
+
+Also only tested, on generated trees that lose every kind of message:
+
+- The network's delays, its forwarding and its loss script, and that alarms go off on time.
+- That a run goes on until nothing but statuses is in flight, and no longer.
+- Every figure and name in the report and in `--details`, against a plain retelling of the events.
+
+The scenario reader, `--trace`, the exit codes and that a seed repeats its run are tested by example.
+The proofs are about calls that return. Some indexes and counts are checked at run time instead, and
+a failed check would end the program.
 
 ## Size
 
