@@ -111,6 +111,25 @@ test "duplicates die down as the timers adapt" {
   expect count_sent(events, kind, 42, 80) <= 2 * 20
 }
 
+test "retries after losses don't widen the windows of a far member that hears them" {
+  var text = """
+    source s
+    router hub under s 1ms
+    receiver near under hub 1ms
+    receiver next under near 5ms
+    receiver far under hub 200ms
+    send 21 every 1s
+
+    """
+  (link, loss) =
+    each(("s to hub", "request from hub to s"), ("hub to near", "repair from hub to near"))
+  for packet in 2..=20 by 2 { text += "drop original {packet} from {link}\n" }
+  outcome = run(scenario.parse("{text}drop {loss}"), 1, 1h, _ => {})
+
+  far = outcome.nodes[4] else panic("far is a member")
+  expect far.requester.pacer.spread <= 200 and far.repairer.pacer.spread <= 100
+}
+
 test "a seed repeats its run, and another seed doesn't" {
   plan = random_scenario(5)
   expect events_of(plan, 1) == events_of(plan, 1) and events_of(plan, 1) != events_of(plan, 2)
