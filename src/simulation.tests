@@ -130,6 +130,40 @@ test "retries after losses don't widen the windows of a far member that hears th
   expect far.requester.pacer.spread <= 200 and far.repairer.pacer.spread <= 100
 }
 
+// How many messages of a kind a member heard whose senders knew nothing of one that it had met.
+// A sender that had sent or heard them all was trying again, however soon.
+fn crossings_heard(events: [Event], member: NodeId, kind: Kind) -> Int {
+  met = events.filter(event => event.what is :sent | :heard and event.multicast.label.kind == kind)
+  var crossings = 0
+  for _, about in met.group_by(event => event.multicast.label) {
+    var known = Map<NodeId, Set<Int>>(), known_to_sender = Map<Int, Set<Int>>()
+    for event in about {
+      serial = event.multicast.serial
+      edit here = known.get_or_insert(event.site, Set())
+      if event.what is :sent { known_to_sender[serial] = here }
+      if event.site == member and not known_to_sender[serial].has_all(here) { crossings += 1 }
+      here.add(serial)
+    }
+  }
+
+  crossings
+}
+
+test "a window only widens for messages that really crossed, by an eighth for each" (seed: u32) {
+  plan = random_scenario(seed)
+  var events = List<Event>()
+  outcome = run(plan, seed, 1h, event => events.push(event))
+  for id, entry in outcome.nodes {
+    member = entry else continue
+    for (kind, at_first, spread) in [
+      (Kind.request, 200.0, member.requester.pacer.spread),
+      (Kind.repair, 100.0, member.repairer.pacer.spread),
+    ] {
+      expect F64(spread) <= at_first * (9.0 / 8.0).powi(crossings_heard(events, id, kind))
+    }
+  }
+}
+
 test "a seed repeats its run, and another seed doesn't" {
   plan = random_scenario(5)
   expect events_of(plan, 1) == events_of(plan, 1) and events_of(plan, 1) != events_of(plan, 2)
