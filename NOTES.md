@@ -3,7 +3,7 @@
 ## Open questions
 - SPEC.md says that hearing a request postpones a node's own. If each of fifty requests that crossed
   in flight doubled the wait, one lost repair would stall a branch for minutes. So the first request
-  of a round lengthens the wait, and its duplicates only restart it. Is that what's meant?
+  of a round lengthens the wait, and others within a round trip only restart it. Is that meant?
 - SPEC.md doesn't define redundant traffic. A retry after a loss is needed, so the report doesn't
   call it a duplicate. README.md says what is counted.
 - SPEC.md speaks of "the source", so a scenario has exactly one, and nobody joins or leaves.
@@ -23,7 +23,9 @@
 - A holder ignores a request that comes within a round trip of a repair, since the two crossed.
 - A window at most doubles or halves in a round, and a burst of losses counts as one round. Its
   width stays between 1 and 1,000 distances.
-- A duplicate request counts toward its round even if it arrives after the repair.
+- A member counts a message as a duplicate if it comes within a round trip of the round's first, and
+  its attempt is no higher. A request counts even if it arrives after the repair. Members can't see
+  losses, so their count can differ from the report's where one sender missed another's message.
 - Wide windows have a price. After many shared losses, a receiver that loses a packet alone waits
   long, since it can't know that nobody else will ask. Each such round halves its window.
 - A `drop` rule looks at a message as it enters the link. `during` includes its start and not its

@@ -68,6 +68,7 @@ are the source and the receivers, and every message goes to all of them.
 - **Answering.** Any holder waits 1 to 2 times its distance from the asker, and repairs the packet,
   unless it hears the repair first.
 - **Adapting.** Those windows widen after a round with duplicates, and narrow after one without.
+  Requests and repairs are numbered by attempt, so that a retry isn't taken for a duplicate.
 
 ## Reading the report
 

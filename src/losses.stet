@@ -9,8 +9,8 @@ pub data Label { kind: Kind, packet: Packet? = none }
 pub fn Label.of(message: Message) -> Label {
   match message {
     :original(packet) => Label { kind: :original, packet }
-    :request(packet) => Label { kind: :request, packet }
-    :repair(packet) => Label { kind: :repair, packet }
+    :request(packet, _) => Label { kind: :request, packet }
+    :repair(packet, _) => Label { kind: :repair, packet }
     :status(_) => Label { kind: :status }
   }
 }

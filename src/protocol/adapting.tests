@@ -1,13 +1,13 @@
 // A plain version of how a member's two windows adapt, written from README.md and NOTES.md. It sees
 // only what the member hears and says, and shares no code with it.
-import ./messages { Packet, Time }
+import ./messages { Attempt, Packet, Time }
 
 // A request or a repair. One that the member sent itself came from no distance.
-data Said { at: Time, distance: Duration? }
+data Said { packet: Packet, attempt: Attempt, at: Time, distance: Duration? }
 
 data Round { packet: Packet, began: Time, distance: Duration, said: List<Said> = [] }
 
-pub type PlainWindow { pub readonly spread: Int, round: Round? = none }
+pub type PlainWindow { pub readonly spread: Int, round: Round? = none, history: List<Said> = [] }
 
 pub fn PlainWindow.new(spread: Int) -> PlainWindow { PlainWindow { spread } }
 
@@ -24,7 +24,9 @@ pub fn PlainWindow.begin(
     if now <= first.at + farthest + farthest { return }
 
     duplicates = last.said[1..].count(
-      said => said.distance is some(away) and said.at <= first.at + away + away
+      said => said.attempt <= first.attempt
+        and said.distance is some(away)
+        and said.at <= first.at + away + away
     )
     eighths = if duplicates > 8 { 8 } else { duplicates }
     wanted = if duplicates > 0 {
@@ -41,10 +43,21 @@ pub fn PlainWindow.begin(
   @round = Round { packet, began: now, distance }
 }
 
-pub fn PlainWindow.note(edit self, packet: Packet, at: Time, distance: Duration?) {
-  if edit @round is some(round) and round.packet == packet {
-    round.said.push(Said { at, distance })
-  }
+pub fn PlainWindow.note(
+  edit self,
+  packet: Packet,
+  attempt: Attempt,
+  at: Time,
+  distance: Duration?,
+) {
+  said = Said { packet, attempt, at, distance }
+  @history.push(said)
+  if edit @round is some(round) and round.packet == packet { round.said.push(said) }
+}
+
+pub fn PlainWindow.next_attempt(self, packet: Packet) -> Int {
+  earlier = @history.filter(said => said.packet == packet).map(said => Int(said.attempt))
+  (earlier.max() else 0) + 1
 }
 
 // The packet has arrived, so a round in which nobody asked is forgotten.

@@ -95,8 +95,8 @@ pub proof fn measure_is_exact(echo: Echo, distance: Distance, kept: Duration) {
   claim measure(echo, echo.heard_at + kept, echo.sent_at + distance + kept + distance) == distance
 }
 
-// Whether a message that arrives now left its sender too early for the sender to have heard what
-// this member sent or heard at `earlier`.
+// Whether a message that arrives now may have left before its sender heard what this member sent or
+// heard at `earlier`. If this member only heard that, the sender may have heard it much sooner.
 pub fn crossed_in_flight(earlier: Time, now: Time, to_sender: Distance) -> Bool {
   now - earlier <= to_sender * 2
 }

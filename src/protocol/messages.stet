@@ -5,6 +5,10 @@ pub type NodeId = Size
 // A packet's number. The source counts from 1.
 pub type Packet = Int where it >= 1
 
+// Numbers a packet's requests, and separately its repairs. Each is one more than the highest that
+// its sender had sent or heard, so a retry always has a higher number than the message it follows.
+pub type Attempt = Int where it >= 1
+
 // A reading of one member's clock. Members needn't agree on when their clocks started.
 pub type Time = Duration
 
@@ -20,12 +24,24 @@ pub data Status {
   echoes: List<Echo?>,  // The latest status that it heard from each member, by NodeId.
 }
 
-pub type Message = original(Packet) | request(Packet) | repair(Packet) | status(Status)
+pub type Message =
+  | original(Packet)
+  | request(Packet, Attempt)
+  | repair(Packet, Attempt)
+  | status(Status)
+
+pub spec fn Message.requests(self, packet: Packet) -> Bool {
+  self is :request(number, _) and number == packet
+}
+
+pub spec fn Message.repairs(self, packet: Packet) -> Bool {
+  self is :repair(number, _) and number == packet
+}
 
 // The highest packet number that a message has, or 0.
 pub spec fn Message.highest(self) -> Int {
   match self {
-    :original(packet) | :request(packet) | :repair(packet) => packet
+    :original(packet) | :request(packet, _) | :repair(packet, _) => packet
     :status(status) => status.highest else 0
   }
 }

@@ -75,7 +75,7 @@ pub fn Node.hear(edit self, sender: NodeId, message: Message, now: Time) -> List
   // A packet is held once it has arrived, and not before.
   claim every packet: Packet {
     @holds(packet)
-      == ((old self).holds(packet) or message == :original(packet) or message == :repair(packet))
+      == ((old self).holds(packet) or message == :original(packet) or message.repairs(packet))
   }
 
   // A packet is known of as soon as any message has its number or a later one.
@@ -96,29 +96,29 @@ pub fn Node.hear(edit self, sender: NodeId, message: Message, now: Time) -> List
   }
 
   // Another's request postpones this member's own.
-  claim if message is :request(packet) and not (old self).holds(packet) {
+  claim if message is :request(packet, _) and not (old self).holds(packet) {
     if (old self).due(packet) is some(before) and before <= end_of_time {
       @due(packet) is some(after) and after > before
     }
   }
 
   // And not by a moment, nor without limit, but for a whole wait from now.
-  claim if message is :request(packet) and not (old self).holds(packet) {
+  claim if message is :request(packet, _) and not (old self).holds(packet) {
     @requester.has_held_back(old @requester, packet, sender, now, @distances)
   }
 
   // A repair leaves nothing to send for that packet, neither an answer nor a request.
-  claim if message is :repair(packet) { @due(packet) is none }
+  claim if message is :repair(packet, _) { @due(packet) is none }
 
   // A holder that's asked offers to answer.
-  claim if message is :request(packet) and (old self).holds(packet) {
+  claim if message is :request(packet, _) and (old self).holds(packet) {
     @repairer.has_offered(old @repairer, packet, now, @distances.to(sender))
   }
 
   // Only a repair that was really heard can excuse it from that.
   claim every packet: Packet {
     @repairer.last_repair(packet)
-      == if message == :repair(packet) { now } else { (old @repairer).last_repair(packet) }
+      == if message.repairs(packet) { now } else { (old @repairer).last_repair(packet) }
   }
 
   // An original ends the requests for it, and leaves any answer pending.
@@ -150,19 +150,19 @@ pub fn Node.hear(edit self, sender: NodeId, message: Message, now: Time) -> List
   var reactions = List<Reaction>()
   match message {
     :original(packet) => @receive(packet, now, edit reactions)
-    :repair(packet) => {
+    :repair(packet, attempt) => {
       @receive(packet, now, edit reactions)
-      if @repairer.stand_down(packet, now, @distances.to(sender)) {
+      if @repairer.stand_down(packet, attempt, now, @distances.to(sender)) {
         reactions.push(Reaction { packet, step: :canceled })
       }
     }
-    :request(packet) => {
+    :request(packet, attempt) => {
       @learn_of(packet, now, edit reactions)
       if not @holds(packet) {
-        @requester.postpone(packet, sender, now, @distances, edit @rng)
+        @requester.postpone(packet, attempt, sender, now, @distances, edit @rng)
         reactions.push(Reaction { packet, step: :postponed })
       } else {
-        @requester.note_late_request(packet, now, @distances.to(sender))
+        @requester.note_late_request(packet, attempt, now, @distances.to(sender))
         if @repairer.offer(packet, sender, now, @distances, edit @rng) {
           reactions.push(Reaction { packet, step: :offered })
         }
@@ -180,12 +180,10 @@ pub fn Node.hear(edit self, sender: NodeId, message: Message, now: Time) -> List
 // Returns the message to multicast, if the packet's timer has run out. A call at any other time is
 // harmless, so a driver never has to cancel an alarm. After a request, ask `due` again.
 pub fn Node.wake(edit self, packet: Packet, now: Time) -> Message? {
-  claim result
-    == if (old self).due(packet) is some(due) and due <= now {
-      if @holds(packet) { :repair(packet) } else { :request(packet) }
-    } else {
-      none
-    }
+  claim (result is not none) == ((old self).due(packet) is some(due) and due <= now)
+  claim if result is some(message) {
+    if @holds(packet) { message.repairs(packet) } else { message.requests(packet) }
+  }
 
   claim @highest() == (old self).highest()
   claim @requester.held_count() == (old @requester).held_count()
@@ -199,22 +197,29 @@ pub fn Node.wake(edit self, packet: Packet, now: Time) -> Message? {
   claim @distances == old @distances and @requester.source == old @requester.source
 
   // A request is followed by a wait from the next window.
-  claim if result is some(:request(_)) {
+  claim if result is some(:request(_, _)) {
     @requester.has_asked(old @requester, packet, now, @distances)
   }
 
   // A false alarm changes nothing, and an answer is only sent once.
   claim if result is none { identical(self, old self) }
-  claim if result is some(:repair(_)) { @due(packet) is none }
+  claim if result is some(:repair(_, _)) { @due(packet) is none }
   claim @repairer.pending_count()
-    == (old @repairer).pending_count() - if result is some(:repair(_)) { 1 } else { 0 }
+    == (old @repairer).pending_count() - if result is some(:repair(_, _)) { 1 } else { 0 }
   claim every other: Packet {
     @repairer.last_repair(other)
-      == if result == :repair(other) { now } else { (old @repairer).last_repair(other) }
+      == if result is some(sent) and sent.repairs(other) {
+        now
+      } else {
+        (old @repairer).last_repair(other)
+      }
   }
 
-  if @requester.wake(packet, now, @distances, edit @rng) { return :request(packet) }
-  if @repairer.wake(packet, now) { return :repair(packet) }
+  if @requester.wake(packet, now, @distances, edit @rng) is some(attempt) {
+    return :request(packet, attempt)
+  }
+
+  if @repairer.wake(packet, now) is some(attempt) { return :repair(packet, attempt) }
   none
 }
 
@@ -268,7 +273,7 @@ spec fn took_step(before: Node, after: Node, message: Message, reaction: Reactio
   packet = reaction.packet
   match reaction.step {
     :noticed => before.highest() < packet <= after.highest() and not after.holds(packet)
-    :postponed => message == :request(packet) and not after.holds(packet)
+    :postponed => message.requests(packet) and not after.holds(packet)
     :received => after.holds(packet) and not before.holds(packet)
     :offered => before.repairer.due(packet) is none and after.repairer.due(packet) is not none
     :canceled => before.repairer.due(packet) is not none and after.repairer.due(packet) is none
@@ -281,7 +286,7 @@ spec fn notices(reaction: Reaction, known: Int, highest: Int) -> Int {
 }
 
 spec fn is_about(message: Message, packet: Packet) -> Bool {
-  message == :original(packet) or message == :request(packet) or message == :repair(packet)
+  message == :original(packet) or message.requests(packet) or message.repairs(packet)
 }
 
 spec fn mentions(reactions: [Reaction], packet: Packet) -> Bool {

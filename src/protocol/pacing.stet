@@ -2,7 +2,7 @@
 // A member has one Pacer for its requests and another for its repairs.
 import random { Rng }
 import ./distances { Distance, crossed_in_flight }
-import ./messages { Packet, Time }
+import ./messages { Attempt, Packet, Time }
 
 // The width of the window that a wait is drawn from, as a percentage of the distance.
 pub type Spread = Int where min_spread <= it <= max_spread
@@ -15,22 +15,31 @@ pub type Lead = Int where 1 <= it <= 2
 const duplicates_to_double = 8
 const slow_distances = 8  // A round is slow if nobody has spoken after this many distances.
 
-pub type Pacer { pub readonly lead: Lead, pub readonly spread: Spread, trial: Trial? = none }
+pub type Pacer {
+  pub readonly lead: Lead,
+  pub readonly spread: Spread,
+  trial: Trial? = none,
+  attempts: Map<Packet, Attempt> = Map(),  // The highest that has been sent or heard.
+}
 
 // A round that shows how well the current spread works. There's one at a time, or else a burst of
 // losses, all timed with the same spread, would correct it many times over.
-type Trial { packet: Packet, slow_after: Time, first_at: Time? = none, duplicates: Size = 0 }
+type Trial { packet: Packet, slow_after: Time, first: Opening? = none, duplicates: Size = 0 }
+
+// The first message of a round that this member sent or heard.
+type Opening { at: Time, attempt: Attempt }
 
 pub fn Pacer.new(lead: Lead, spread: Spread) -> Pacer { Pacer { lead, spread } }
 
 // The packet on trial, if nobody has spoken in its round yet. No other trial begins meanwhile.
 pub spec fn Pacer.waiting_on(self) -> Packet? {
-  if @trial is some(trial) and trial.first_at is none { trial.packet } else { none }
+  if @trial is some(trial) and trial.first is none { trial.packet } else { none }
 }
 
 // Whether the trial's round could still bring a duplicate.
 pub spec fn Pacer.is_busy(self, now: Time, farthest: Distance) -> Bool {
-  @trial is some(trial) and if trial.first_at is some(at) { now - at <= farthest * 2 } else { true }
+  @trial is some(trial)
+    and if trial.first is some(first) { now - first.at <= farthest * 2 } else { true }
 }
 
 // The longest wait that can be drawn.
@@ -59,32 +68,49 @@ pub fn Pacer.begin_round(
   claim if (old self).is_busy(now, farthest) { self == old self } else { @waiting_on() == packet }
 
   if @trial is some(trial) {
-    first_at = trial.first_at else return
-    if crossed_in_flight(first_at, now, farthest) { return }
-    @spread = adapted(@spread, trial.duplicates, was_slow: first_at > trial.slow_after)
+    first = trial.first else return
+    if crossed_in_flight(first.at, now, farthest) { return }
+    @spread = adapted(@spread, trial.duplicates, was_slow: first.at > trial.slow_after)
   }
 
   @trial = Trial { packet, slow_after: now + distance * slow_distances }
 }
 
-pub fn Pacer.note_sent(edit self, packet: Packet, now: Time) {
-  if edit @trial is some(trial) and trial.packet == packet and trial.first_at is none {
-    trial.first_at = now
+// Returns the number for the message that this member is sending.
+pub fn Pacer.note_sent(edit self, packet: Packet, now: Time) -> Attempt {
+  attempt = (@attempts.get(packet) else 0) + 1
+  @attempts[packet] = attempt
+  if edit @trial is some(trial) and trial.packet == packet and trial.first is none {
+    trial.first = Opening { at: now, attempt }
   }
+
+  attempt
 }
 
-pub fn Pacer.note_heard(edit self, packet: Packet, now: Time, to_sender: Distance) {
+pub fn Pacer.note_heard(
+  edit self,
+  packet: Packet,
+  attempt: Attempt,
+  now: Time,
+  to_sender: Distance,
+) {
+  edit highest = @attempts.get_or_insert(packet, attempt)
+  highest = max(highest, attempt)
+
   if edit @trial is some(trial) and trial.packet == packet {
-    match trial.first_at {
-      none => trial.first_at = now
-      some(first_at) => if crossed_in_flight(first_at, now, to_sender) { trial.duplicates += 1 }
+    match trial.first {
+      none => trial.first = Opening { at: now, attempt }
+      // Time alone can't tell, since members that are far from this one may be near each other.
+      some(first) => if attempt <= first.attempt and crossed_in_flight(first.at, now, to_sender) {
+        trial.duplicates += 1
+      }
     }
   }
 }
 
 // A round that ended before anyone spoke says nothing about the spread.
 pub fn Pacer.end_round(edit self, packet: Packet) {
-  if @trial is some(trial) and trial.packet == packet and trial.first_at is none { @trial = none }
+  if @trial is some(trial) and trial.packet == packet and trial.first is none { @trial = none }
 }
 
 fn adapted(spread: Spread, duplicates: Size, was_slow: Bool) -> Spread {

@@ -1,7 +1,7 @@
 // Plays a round among members that are all 10ms apart, in which some of them speak at once.
 fn Pacer.play(edit self, packet: Packet, at: Time, speakers: Size, after: Duration = 25ms) {
   @begin_round(packet, at, 10ms, 10ms)
-  for _ in 0..speakers { @note_heard(packet, at + after, 10ms) }
+  for _ in 0..speakers { @note_heard(packet, 1, at + after, 10ms) }
 }
 
 fn Pacer.next_spread(edit self) -> Spread {
@@ -33,8 +33,17 @@ test "a message that crosses a member's own is a duplicate, and a retry isn't" {
   (heard_at, spread) = each((45ms, 900), (46ms, 700))
   var pacer = Pacer(2, 800)
   pacer.play(1, 0s, 0)
-  pacer.note_sent(1, 25ms)
-  pacer.note_heard(1, heard_at, 10ms)
+  expect pacer.note_sent(1, 25ms) == 1
+  pacer.note_heard(1, 1, heard_at, 10ms)
+  expect pacer.next_spread() == spread
+}
+
+test "a higher attempt is a retry, however soon it arrives" {
+  (attempt, spread) = each((1, 900), (2, 900), (3, 700))
+  var pacer = Pacer(2, 800)
+  pacer.play(1, 0s, 0)
+  pacer.note_heard(1, 2, 25ms, 10ms)
+  pacer.note_heard(1, attempt, 26ms, 10ms)
   expect pacer.next_spread() == spread
 }
 

@@ -1,7 +1,7 @@
 // The side of a member that answers requests for the packets that it holds.
 import random { Rng }
 import ./distances { Distance, Distances, crossed_in_flight }
-import ./messages { NodeId, Packet, Time }
+import ./messages { Attempt, NodeId, Packet, Time }
 import ./pacing { Pacer }
 
 // An answer waits from 1 to 2 times the distance to the asker, until the spread adapts.
@@ -70,19 +70,24 @@ pub fn Repairer.offer(
 }
 
 // Someone else has repaired the packet. Returns true if that canceled an answer.
-pub fn Repairer.stand_down(edit self, packet: Packet, now: Time, to_repairer: Distance) -> Bool {
+pub fn Repairer.stand_down(
+  edit self,
+  packet: Packet,
+  attempt: Attempt,
+  now: Time,
+  to_repairer: Distance,
+) -> Bool {
   @repaired_at[packet] = now
-  @pacer.note_heard(packet, now, to_repairer)
+  @pacer.note_heard(packet, attempt, now, to_repairer)
   @pending.swap_remove(packet) is not none
 }
 
-// Returns true if it's time to send the repair.
-pub fn Repairer.wake(edit self, packet: Packet, now: Time) -> Bool {
-  due = @due(packet) else return false
-  if now < due { return false }
+// If it's time to send the repair, returns its number.
+pub fn Repairer.wake(edit self, packet: Packet, now: Time) -> Attempt? {
+  due = try @due(packet)
+  if now < due { return none }
 
   @pending.swap_remove(packet)
   @repaired_at[packet] = now
   @pacer.note_sent(packet, now)
-  true
 }

@@ -1,7 +1,7 @@
 // The side of a member that knows which packets it has, and asks for the others.
 import random { Rng }
 import ./distances { Distance, Distances, crossed_in_flight }
-import ./messages { NodeId, Packet, Time, end_of_time }
+import ./messages { Attempt, NodeId, Packet, Time, end_of_time }
 import ./pacing { Pacer }
 
 // A first request waits from 2 to 4 times the distance to the source, until the spread adapts.
@@ -12,7 +12,7 @@ const first_spread = 200
 const max_backoff = 64
 type Backoff = Int where 1 <= it <= max_backoff
 
-// A missing packet's timer. A round is one request, and any others that crossed it in flight.
+// A missing packet's timer. A round is one request, and any others within a round trip of it.
 type Want { due: Time, wait: Duration, backoff: Backoff = 1, round_began: Time? = none }
 
 pub type Requester {
@@ -88,6 +88,7 @@ pub fn Requester.receive(edit self, packet: Packet) {
 pub fn Requester.postpone(
   edit self,
   packet: Packet,
+  attempt: Attempt,
   asker: NodeId,
   now: Time,
   distances: Distances,
@@ -102,8 +103,8 @@ pub fn Requester.postpone(
 
   edit want = @wants.get(packet) else return
   to_asker = distances.to(asker)
-  is_duplicate = want.round_began is some(began) and crossed_in_flight(began, now, to_asker)
-  if not is_duplicate {
+  is_same_round = want.round_began is some(began) and crossed_in_flight(began, now, to_asker)
+  if not is_same_round {
     want.begin_round(now)
     want.wait = max(want.wait, @pacer.draw(distances.to(@source), edit rng) * want.backoff)
   }
@@ -111,31 +112,36 @@ pub fn Requester.postpone(
   // The wait starts again from now. Adding it to what's left would let a neighbor who asks often
   // put this request off without limit.
   want.due = max(now + want.wait, want.due + 1us)
-  @pacer.note_heard(packet, now, to_asker)
+  @pacer.note_heard(packet, attempt, now, to_asker)
 }
 
 // Someone has asked for a packet that this member holds. If it was missing here a moment ago, that
 // may be a duplicate which the repair overtook.
-pub fn Requester.note_late_request(edit self, packet: Packet, now: Time, to_asker: Distance) {
-  @pacer.note_heard(packet, now, to_asker)
+pub fn Requester.note_late_request(
+  edit self,
+  packet: Packet,
+  attempt: Attempt,
+  now: Time,
+  to_asker: Distance,
+) {
+  @pacer.note_heard(packet, attempt, now, to_asker)
 }
 
-// Returns true if it's time to ask for the packet, and then sets the timer to ask again.
+// If it's time to ask for the packet, sets the timer to ask again and returns the request's number.
 pub fn Requester.wake(
   edit self,
   packet: Packet,
   now: Time,
   distances: Distances,
   edit rng: Rng,
-) -> Bool {
-  edit want = @wants.get(packet) else return false
-  if now < want.due { return false }
+) -> Attempt? {
+  edit want = @wants.get(packet) else return none
+  if now < want.due { return none }
 
   want.begin_round(now)
   want.wait = @pacer.draw(distances.to(@source), edit rng) * want.backoff
   want.due = now + want.wait
   @pacer.note_sent(packet, now)
-  true
 }
 
 fn Want.begin_round(edit self, now: Time) {
@@ -174,7 +180,7 @@ pub spec fn Requester.has_asked(
     and want.due == now + want.wait
 }
 
-// Someone else has just asked, so a whole wait begins again. After a duplicate it's as long as the
+// Someone else has just asked, so a whole wait begins again. Within a round it's as long as the
 // last one. Otherwise it's from the next window, unless the last one was longer.
 pub spec fn Requester.has_held_back(
   self,
