@@ -1,5 +1,6 @@
 // The loss script, which decides which messages fail to cross a link.
-import ./protocol/messages { Message, NodeId, Packet, Time }
+import ./protocol/messages { Message, NodeId, Packet, Time, end_of_time }
+import ./spans { SpanIndex }
 
 pub type Kind = original | request | repair | status
 
@@ -39,40 +40,50 @@ fn Rule.covers(self, label: Label) -> Bool {
 
 type ActiveRule { rule: Rule, dropped: Map<Label, Int> = Map() }
 
-pub type Losses { by_link: Map<(NodeId, NodeId), List<ActiveRule>> }
+fn ActiveRule.applies(self, label: Label, now: Time) -> Bool {
+  @rule.covers(label) and match @rule.extent {
+    :times(limit) => (@dropped.get(label) else 0) < limit
+    :during(start, end) => start <= now < end
+  }
+}
+
+// The positions of one link's rules, since a script may have a line for each of many thousand
+// losses. A rule is filed by its packets if it names any, and otherwise by its microseconds.
+type LinkIndex { by_packet: SpanIndex = SpanIndex(), by_time: SpanIndex = SpanIndex() }
+
+pub type Losses { rules: List<ActiveRule>, by_link: Map<(NodeId, NodeId), LinkIndex> }
 
 pub fn Losses.new(rules: [Rule]) -> Losses {
-  active = rules.map(rule => ActiveRule { rule })
-  Losses { by_link: active.group_by(each => (each.rule.from, each.rule.to)) }
+  var by_link = Map<(NodeId, NodeId), LinkIndex>()
+  for position, rule in rules {
+    edit link = by_link.get_or_insert((rule.from, rule.to), LinkIndex {})
+    if rule.packets is some(range) {
+      link.by_packet.add(position, range.first, range.last)
+    } else if rule.extent is :during(start, end) {
+      link.by_time.add(position, start.micros(), end.micros())
+    } else {
+      link.by_time.add(position, 0, end_of_time.micros())
+    }
+  }
+
+  Losses { rules: rules.map(rule => ActiveRule { rule }), by_link }
 }
 
 // Whether a message that enters a link now is lost. The first rule that applies is charged for it.
 pub fn Losses.drops(edit self, label: Label, from: NodeId, to: NodeId, now: Time) -> Bool {
-  edit on_link = @by_link.get((from, to)) else return false
-  for edit active in on_link {
-    if not active.rule.covers(label) { continue }
-    applies = match active.rule.extent {
-      :times(limit) => (active.dropped.get(label) else 0) < limit
-      :during(start, end) => start <= now < end
-    }
-
-    if applies {
-      active.dropped.increment(label)
-      return true
-    }
+  link = @by_link.get((from, to)) else return false
+  var first = link.by_time.lowest(now.micros(), at => @rules[at].applies(label, now))
+  if label.packet is some(packet)
+      and link.by_packet.lowest(packet, at => @rules[at].applies(label, now)) is some(position) {
+    first = min(first else position, position)
   }
 
-  false
+  charged = first else return false
+  @rules[charged].dropped.increment(label)
+  true
 }
 
 // The lines whose rules have dropped nothing, which often means that they point the wrong way.
 pub fn Losses.idle_lines(self) -> List<Int> {
-  var lines = List<Int>()
-  for _, on_link in @by_link {
-    for active in on_link {
-      if active.dropped.is_empty() { lines.push(active.rule.line_number) }
-    }
-  }
-
-  lines.sorted()
+  @rules.filter(active => active.dropped.is_empty()).map(active => active.rule.line_number)
 }
