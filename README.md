@@ -102,7 +102,8 @@ Proved of one member, for any messages in any order:
 - Its adapting never stalls by waiting for a message that it has sent already, or has no timer for.
 
 Proved of the simulation: a run only counts as finished if every member holds every packet and nobody
-has an answer pending. That a run does finish, so that everyone gets everything, is only tested.
+has an answer pending. It's only stopped unfinished at its time limit. That a run does finish, so that
+everyone gets everything, is only tested.
 
 The formula for adapting is proved too. A round's duplicates widen the window, and their absence
 narrows it, within fixed limits. Counting those duplicates, judging a round slow and applying the

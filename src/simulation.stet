@@ -51,12 +51,17 @@ pub fn run<E>(plan: Scenario, seed: Int, until: Time, observe: fn(Event) fails E
     }
   }
 
+  // No member is left out of that, and a run doesn't give up before its time.
+  claim if succeeds {
+    members_among(result.nodes) == plan.tree.receiver_count() + 1
+  }
+
+  claim if succeeds and not result.is_complete { result.ended_at == until }
+
   var world = World(plan, seed)
   while not world.is_complete() {
     invariant world.uncounted_answers() == 0
-    invariant world.plan.packet_count == plan.packet_count
-      and world.is_causal()
-      and world.uncounted_packets() == 0
+    invariant identical(world.plan, plan) and world.is_causal() and world.uncounted_packets() == 0
 
     entry = world.agenda.pop(comes_before) else panic("the source's next status is on the agenda")
     world.now = min(entry.at, until)
@@ -98,7 +103,7 @@ type World {
 
 fn World.new(plan: Scenario, seed: Int) -> World {
   claim result.uncounted_answers() == 0 and result.uncounted_packets() == 0
-  claim result.plan.packet_count == plan.packet_count and result.is_causal()
+  claim identical(result.plan, plan) and result.is_causal()
 
   var world = World { plan, losses: Losses(plan.rules), unsent_packets: plan.packet_count }
   world.schedule(plan.start, source, :publish)
