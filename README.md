@@ -54,7 +54,8 @@ drop all from ann to desk4 during 3.4s..5s
 ```
 
 `drop` takes `original`, `request`, `repair`, `status` or `all`, and applies to one direction of one
-link. A name has to be declared before it's used.
+link. Without `times` or `during`, it loses only the first message of each kind for each packet, and
+the first status. A name has to be declared before it's used.
 
 ## The rules that members follow
 
@@ -75,8 +76,11 @@ are the source and the receivers, and every message goes to all of them.
 - **Unnoticed** runs from when the original would have arrived until a receiver knew that it was
   missing. The summary has the longest. **Delay** runs from then until the repair arrived.
 - A request or a repair is a **duplicate** if an earlier one for that packet was already on its way to
-  the sender. A retry after a loss isn't one.
+  the sender, and went on to arrive. A retry doesn't duplicate the message that it follows, even if
+  that one was only slow to be answered.
 - A repair **mends** the receivers that first get the packet from it. Its other copies reach holders.
+- In a run that's stopped, the times only cover receivers that had recovered, and a duplicate only
+  counts if the earlier message had arrived.
 
 ## What's proved, and what's tested
 
@@ -102,16 +106,19 @@ Proved of one member, for any messages in any order:
 - Its adapting never stalls by waiting for a message that it has sent already, or has no timer for.
 
 Proved of the simulation: a run only counts as finished if every member holds every packet and nobody
-has an answer pending. It's only stopped unfinished at its time limit. That a run does finish, so that
-everyone gets everything, is only tested.
+has an answer pending. It's only stopped unfinished at its time limit. That a run does finish, so
+that everyone gets everything, is only tested.
 
-The formula for adapting is proved too. A round's duplicates widen the window, and their absence
-narrows it, within fixed limits. Counting those duplicates, judging a round slow and applying the
-formula are only tested, against a plain version. So is that duplicates die down, on a few trees.
+Proved of the formula for adapting: duplicates widen a window and their absence narrows it, by at
+most a factor of two and within fixed limits. The size of each step, numbering attempts, counting
+duplicates, judging a round slow and applying the formula are only tested, against a plain version.
+So a window's width is only proved to be from 1 to 1,000 distances. That duplicates die down is
+tested on a few trees.
 
 Also only tested, on generated trees that lose every kind of message:
 
 - The network's delays, its forwarding and its loss script, and that alarms go off on time.
+- That retries don't widen a window.
 - That a run goes on until nothing but statuses is in flight, and no longer.
 - Every figure and name in the report and in `--details`, against a plain retelling of the events.
 
@@ -123,5 +130,13 @@ a failed check would end the program.
 
 Every member hears every status, so time and memory grow with the square of the group. The thousand
 listeners take about 1.5 s and 50 MB, and three rounds of status among 5,000 take a minute and 1 GB.
-A longer `status every` speeds up a long stream. Every request is remembered for the report, so use
-`--until` if a receiver could go unanswered for simulated years.
+A longer `status every` speeds up a long stream.
+
+Every member hears every request too, and a burst of losses is over before the timers can adapt. If
+the thousand lose 100 packets in a row, they send 16,000 requests, which take 80 s and 700 MB.
+
+Every request is remembered for the report, and a near receiver asks often. One that's 50us from the
+source and goes unanswered for a simulated day takes 700 MB, so use `--until` with long outages.
+
+A million packets with 50,000 `drop` lines take about a second. Thousands of lines that all name the
+same packets on one link are slower, since each of those packets is checked against them all.
