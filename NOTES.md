@@ -1,18 +1,10 @@
 # Notes
 
 ## Open questions
-- SPEC.md says that hearing a request postpones a node's own. If each of fifty requests that crossed
-  in flight doubled the wait, one lost repair would stall a branch for minutes. So the first request
-  of a round lengthens the wait, and others within a round trip only restart it. Is that meant?
-- SPEC.md doesn't define redundant traffic. A retry after a loss is needed, so the report doesn't
-  call it a duplicate. Nor does it count a retry that only came because the answer was slow, though
-  that one was needless: a receiver 20 minutes away, whose distance is still a guess, asks 69 times
-  for one repair, with no duplicates. Should the report count those?
-- SPEC.md doesn't say how far timers may adapt. After many shared losses, a receiver that loses a
-  packet alone waits long, since it can't know that nobody else will ask. After the losses in
-  examples/thousand.txt, one took 22 s to recover, where a shared loss takes under 0.2 s. A lower
-  limit on the window would shorten that, and let more duplicates through. Is the balance right?
-- SPEC.md speaks of "the source", so a scenario has exactly one, and nobody joins or leaves.
+- A zone's windows "adapt as now", but a member now joins a zone's round later than it notices the
+  loss. Here its round begins when it moves to that zone, or first hears that zone asked. So the four
+  spans that it waits for the zone inside count toward a slow round, and it adapts to a zone's
+  duplicates even if they made it skip that zone. Is that meant?
 
 ## Rules that must always hold
 1. A receiver never gives up on a missing packet: until it arrives, a request for it is pending.
@@ -20,16 +12,34 @@
 3. A holder that hears a repair doesn't send the answer that it had pending.
 4. A lost final packet is noticed as soon as a status message reveals its number.
 5. Nobody repairs a packet that they never received, or asks for one that they have.
-6. Duplicates spread the timers out, and rounds without any draw them in again.
+6. Duplicates spread the timers out, and rounds without any draw them in again, in every zone.
 7. The report tells what happened, and the same scenario and seed give the same report.
+8. No request or repair leaves its zone, and a repair goes only to a zone that its sender heard asked.
+9. Zones never strand a packet: a member that still lacks it moves outward with each request, and
+   then keeps asking the whole group.
+10. A scenario without zones prints exactly what it did before there were zones, for every seed, and
+    is no slower.
 
 ## Other rules that a user would notice
-- A distance that hasn't been measured yet is taken to be 100 ms.
+- A scenario has exactly one source, and nobody joins or leaves.
+- A distance that hasn't been measured yet is taken to be 100 ms. So is the span of a zone in which
+  nobody has been measured.
+- A member asks its smallest zone first, and never moves inward. Once a zone has been asked, it moves
+  to the one just outside, and waits four spans of the first plus a first wait for the second.
+- Only a request to the whole group doubles a wait, and only the first of a round. Others within a
+  round trip of it just restart the wait, as does a request to a zone that the member has left.
 - A request's wait stops doubling at 64 times its first window, and the requests go on.
 - A holder ignores a request that comes within a round trip of a repair, since the two may have
-  crossed. If it was really a retry, the asker has to try again.
+  crossed. If it was really a retry, or the repair's zone left the asker out, it has to try again.
+- A pending answer keeps its time and zone when another request comes. A repair to any zone cancels it.
+- A member has a request window and a repair window for each of its zones. Each adapts to that zone's
+  messages alone, and attempts are numbered in each zone separately. A round is forgotten if the
+  member moves on, or its answer is canceled, before anyone has spoken in that zone.
 - A window at most doubles or halves in a round, and a burst of losses counts as one round. Its
-  width stays between 1 and 1,000 distances.
+  width stays between 1 and 1,000 distances, though after many shared losses that can make a receiver
+  wait long for a packet that it lost alone.
+- The report doesn't call a retry a duplicate, even one that only came because the answer was slow.
+  It does compare messages to different zones, so long as the earlier one reached the later's sender.
 - A member counts a message as a duplicate if it comes within a round trip of the round's first, and
   its attempt is no higher. A request counts even if it arrives after the repair. Members can't see
   losses, so their count can differ from the report's where one sender missed another's message.
@@ -37,7 +47,9 @@
   distances. A member adapts to the duplicates that it hears, even if it sent none of them.
 - A `drop` rule looks at a message as it enters the link. `during` includes its start and not its
   end. Where rules overlap, the first that applies is used up. One that drops nothing is named on
-  standard error.
+  standard error. It counts a packet's messages together, whatever their zones, and never sees one at
+  a link that leaves its zone.
+- A `zone` line comes after the line that declares its name. Its members are counted at the end.
 - A name appears under Asked or Repaired once for each message that it sent.
 - A run finishes when everyone has everything, no answer is pending, and only statuses are in flight.
 - Time is counted in microseconds, and ends after 100 years. Things due at the same instant happen
