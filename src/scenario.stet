@@ -1,8 +1,9 @@
-// Reads a scenario: a tree, what the source sends, and a loss script. README.md has the format.
+// Reads a scenario: a tree and its zones, what the source sends, and a loss script. README.md has
+// the format.
 import time
 import ./losses { Extent, Kind, PacketRange, Rule }
-import ./protocol/messages { NodeId, Packet, Time, end_of_time }
-import ./tree { Role, Tree }
+import ./protocol/messages { NodeId, Packet, Time, Zone, end_of_time }
+import ./tree { Role, Tree, source }
 
 pub type Interval = Duration where it > 0s
 
@@ -35,6 +36,7 @@ pub fn parse(text: Str) -> Scenario {
     }
   }
 
+  draft.check_zones()
   draft.finish() catch mistake {
     fail InvalidScenario { line_number: none, message: mistake.message }
   }
@@ -48,6 +50,7 @@ type Draft {
   stream: Stream? = none,
   status_interval: Interval? = none,
   rules: List<Rule> = [],
+  zone_lines: Map<Zone, Int> = Map(),
 }
 
 fn Draft.read_statement(edit self, edit words: Words, line_number: Int) {
@@ -62,6 +65,7 @@ fn Draft.read_statement(edit self, edit words: Words, line_number: Int) {
     "router" => read_site(edit words, edit network, :router)
     "receiver" => read_site(edit words, edit network, :member)
     "receivers" => read_receivers(edit words, edit network)
+    "zone" => @zone_lines[read_zone(edit words, edit network)] = line_number
     "drop" => @rules.push(read_rule(edit words, network, line_number))
     "send" => {
       if @stream is not none { fail Mistake { message: "there's already a 'send' line" } }
@@ -75,10 +79,22 @@ fn Draft.read_statement(edit self, edit words: Words, line_number: Int) {
       words.require_word("every")
       @status_interval = parse_interval(words.next("an interval"))
     }
-    other => fail unexpected(other, "router, receiver, receivers, send, status or drop")
+    other => fail unexpected(other, "router, receiver, receivers, zone, send, status or drop")
   }
 
   words.require_end()
+}
+
+// This has to wait for the last line, since a zone covers sites that are declared after it.
+fn Draft.check_zones(self) {
+  network = @tree else return
+  counts = network.member_counts()
+  for zone, line_number in @zone_lines {
+    if counts[zone] < 2 {
+      message = "the zone '{network.name(zone)}' covers fewer than two members"
+      fail InvalidScenario { line_number, message }
+    }
+  }
 }
 
 fn Draft.finish(self) -> Scenario {
@@ -123,6 +139,21 @@ fn read_receivers(edit words: Words, edit network: Tree) {
 fn add_site(edit network: Tree, name: Str, role: Role, parent: NodeId, delay: Interval) {
   if network.find(name) is not none { fail Mistake { message: "the name '{name}' is taken" } }
   network.add(name, role, parent, delay)
+}
+
+// NAME
+fn read_zone(edit words: Words, edit network: Tree) -> Zone {
+  top = words.site(network)
+  if top == source {
+    fail Mistake { message: "the source's zone is already the whole group" }
+  }
+
+  if network.zones.has(top) {
+    fail Mistake { message: "there's already a zone '{network.name(top)}'" }
+  }
+
+  network.add_zone(top)
+  top
 }
 
 // COUNT every INTERVAL [from TIME]
@@ -231,6 +262,10 @@ fn Words.name(edit self) -> Text {
 
 fn Words.site_after(edit self, keyword: Str, network: Tree) -> NodeId {
   @require_word(keyword)
+  @site(network)
+}
+
+fn Words.site(edit self, network: Tree) -> NodeId {
   name = @name()
   network.find(name) else fail Mistake { message: "no earlier line declares '{name}'" }
 }

@@ -29,6 +29,27 @@ test "a name may have letters, digits, '-', '_' and '.'" {
   expect parse("source Az-09_.\nsend 1 every 1s").tree.name(0) == "Az-09_."
 }
 
+test "zones keep their order, and cover what's declared later" {
+  read =
+    parse("{opening}zone a\nzone r\nrouter t under a 1ms\nreceiver b under t 1ms\nsend 1 every 1s")
+  expect read.tree.zones.keys() == [2, 1]
+  expect read.tree.member_counts() == [3, 2, 2, 1, 1]
+}
+
+test "a bad zone is refused with its own line" {
+  (lines, line_number, message) = each(
+    ("zone s", 4, "the source's zone is already the whole group"),
+    ("zone b\nreceiver b under r 1ms", 4, "no earlier line declares 'b'"),
+    ("zone r\nreceiver b under r 1ms\nzone r", 6, "there's already a zone 'r'"),
+    ("zone r\nreceiver b under s 1ms", 4, "the zone 'r' covers fewer than two members"),
+    ("zone a\nrouter t under a 1ms", 4, "the zone 'a' covers fewer than two members"),
+    ("router t under a 1ms\nzone t", 5, "the zone 't' covers fewer than two members"),
+    ("zone", 4, "expected a name, but the line ends"),
+    ("zone r a", 4, "expected the end of the line, but found 'a'"),
+  )
+  expect parse("{opening}{lines}\nsend 1 every 1s") fails InvalidScenario { line_number, message }
+}
+
 test "each form of a loss rule is read" {
   plain = Rule { line_number: 4, from: 1, to: 2 }
   (line, rule) = each(
@@ -58,7 +79,10 @@ test "a mistake is reported with its line" {
       "router a,b under r 1ms",
       "expected a name made of ASCII letters, digits, '-', '_' and '.', but found 'a,b'",
     ),
-    ("listen", "expected router, receiver, receivers, send, status or drop, but found 'listen'"),
+    (
+      "listen",
+      "expected router, receiver, receivers, zone, send, status or drop, but found 'listen'",
+    ),
     ("drop original 1 from s to a", "no link joins 's' and 'a'"),
     ("drop original 3..2 from s to r", "the range '3..2' runs backward"),
     ("drop status 1 from s to r", "expected 'from', but found '1'"),
@@ -103,7 +127,7 @@ test "the last packet may be sent at 100 years, and no later" {
 
 test "a damaged scenario is read or refused, with no panic" (position: u8, new_byte: u8?) {
   text = "{opening}receivers 2 h under a 1ms..2ms\nsend 2 every 1s from 1s\n"
-    + "drop all 1..2 from s to r during 1s..2s"
+    + "drop all 1..2 from s to r during 1s..2s\nzone a"
   var damaged = copy text.bytes
   index = Int(position) % damaged.size
   if new_byte is some(byte) { damaged[index] = byte } else { damaged.truncate(index) }

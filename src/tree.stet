@@ -1,6 +1,6 @@
 // The shape of the network: sites joined by links, with the source at the root.
 import ./protocol/distances { Distance }
-import ./protocol/messages { NodeId }
+import ./protocol/messages { NodeId, Zone }
 
 pub const source: NodeId = 0
 
@@ -11,7 +11,11 @@ pub data Link { to: NodeId, delay: Distance }
 pub data Site { name: Text, role: Role, links: List<Link> = [], from_source: Duration = 0s }
 
 // A site can only be added below an earlier one, so there are no cycles and no islands.
-pub type Tree { pub readonly sites: List<Site>, ids: Map<Text, NodeId> }
+pub type Tree {
+  pub readonly sites: List<Site>,
+  pub readonly zones: Set<Zone> = Set(),  // As declared, so without the whole group.
+  ids: Map<Text, NodeId>,
+}
 
 pub fn Tree.new(source_name: Str) -> Tree {
   var ids = Map<Text, NodeId>()
@@ -29,6 +33,12 @@ pub fn Tree.add(edit self, name: Str, role: Role, parent: NodeId, delay: Distanc
   @ids[name] = id
 }
 
+pub fn Tree.add_zone(edit self, top: NodeId) {
+  require source < top < @sites.size
+
+  @zones.add(top)
+}
+
 pub fn Tree.find(self, name: Str) -> NodeId? { @ids.get(name) }
 
 pub fn Tree.name(self, id: NodeId) -> Str { @sites[id].name }
@@ -38,6 +48,16 @@ pub fn Tree.are_neighbors(self, a: NodeId, b: NodeId) -> Bool {
 }
 
 pub fn Tree.receiver_count(self) -> Int { @sites.count(site => site.role is :member) - 1 }
+
+// For each site, how many members are at it or under it.
+pub fn Tree.member_counts(self) -> List<Int> {
+  var counts = @sites.map(site => if site.role is :member { 1 } else { 0 })
+  for id in reverse 1..@sites.size { counts[@parent(id)] += counts[id] }
+  counts
+}
+
+// The source has none. Any other site's first link leads to it.
+fn Tree.parent(self, id: NodeId) -> NodeId { @sites[id].links[0].to }
 
 test "links go both ways, and only members besides the source are receivers" {
   var tree = Tree("studio")

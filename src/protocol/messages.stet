@@ -2,6 +2,9 @@
 
 pub type NodeId = Size
 
+// A part of the tree, named by the site at its top. The whole group is the source's zone.
+pub type Zone = NodeId
+
 // A packet's number. The source counts from 1.
 pub type Packet = Int where it >= 1
 
