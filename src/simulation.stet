@@ -119,7 +119,7 @@ fn World.new(plan: Scenario, seed: Int) -> World {
       :member => {
         var rng = random.stream(seed, id)
         world.schedule(rng.below(plan.status_interval.micros()) * 1us, id, :send_status)
-        world.nodes.push(Node(id, source, rng))
+        world.nodes.push(Node(id, plan.tree.zones_around(id), rng))
       }
     }
   }

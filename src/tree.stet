@@ -1,6 +1,6 @@
 // The shape of the network: sites joined by links, with the source at the root.
 import ./protocol/distances { Distance }
-import ./protocol/messages { NodeId, Zone }
+import ./protocol/messages { NodeId, Zone, Zones }
 
 pub const source: NodeId = 0
 
@@ -56,6 +56,20 @@ pub fn Tree.member_counts(self) -> List<Int> {
   counts
 }
 
+pub fn Tree.zones_around(self, id: NodeId) -> Zones {
+  // A deep tree without zones isn't climbed once for each member.
+  if @zones.is_empty() { return [source] }
+
+  var outward = List<Zone>(), site = id
+  while site != source {
+    if @zones.has(site) { outward.push(site) }
+    site = @parent(site)
+  }
+
+  outward.push(source)
+  outward.reversed()
+}
+
 // The source has none. Any other site's first link leads to it.
 fn Tree.parent(self, id: NodeId) -> NodeId { @sites[id].links[0].to }
 
@@ -67,4 +81,16 @@ test "links go both ways, and only members besides the source are receivers" {
   expect tree.find("ann") == 2 and tree.name(2) == "ann" and tree.find("bob") is none
   expect tree.are_neighbors(1, 2) and tree.are_neighbors(2, 1) and not tree.are_neighbors(0, 2)
   expect tree.receiver_count() == 1 and tree.sites[2].from_source == 15ms
+}
+
+test "a site's zones run from the whole group inward, in whatever order they were declared" {
+  var tree = Tree("studio")
+  for (name, parent) in [("campus", 0), ("hall", 1), ("ann", 2), ("bob", 3), ("far", 0)] {
+    tree.add(name, :member, parent, 1ms)
+  }
+
+  expect tree.zones_around(4) == [0]
+  for top in [3, 1] { tree.add_zone(top) }
+  expect List.filled_by(6, id => tree.zones_around(id))
+    == [[0], [0, 1], [0, 1], [0, 1, 3], [0, 1, 3], [0]]
 }

@@ -1,5 +1,5 @@
 // One member's estimates of how far away the others are, from the timestamps in status messages.
-import ./messages { Echo, NodeId, Status, Time }
+import ./messages { Depth, Echo, NodeId, Status, Time, Zones, whole_group }
 
 // The time that a message takes to go one way.
 pub type Distance = Duration where it > 0s
@@ -9,30 +9,49 @@ pub const first_guess: Distance = 100ms
 
 pub type Distances {
   own_id: NodeId,
+  pub readonly zones: Zones,
   pub readonly echoes: List<Echo?> = [],
   measured: List<Distance?> = [],
-  longest: Distance? = none,
+  longest: List<Distance?>,  // In each zone, by depth.
 }
+  claim @longest.size == @zones.size
+
   // Nobody who has been measured is beyond the farthest, so waiting for that one waits for all.
   claim every entry in @measured {
-    if entry is some(distance) { @longest is some(longest) and distance <= longest }
+    if entry is some(distance) {
+      @longest[whole_group] is some(longest) and distance <= longest
+    }
   }
 
-pub fn Distances.new(own_id: NodeId) -> Distances {
-  claim result.farthest() == 100ms and every peer: NodeId { result.to(peer) == 100ms }
+pub fn Distances.new(own_id: NodeId, zones: Zones) -> Distances {
+  claim result.zones == zones and every peer: NodeId { result.to(peer) == 100ms }
+  claim every depth in 0..zones.size { result.farthest(depth) == 100ms }
 
-  Distances { own_id }
+  Distances { own_id, zones, longest: List.filled(zones.size, none) }
 }
 
 pub fn Distances.to(self, peer: NodeId) -> Distance {
   if peer < @measured.size and @measured[peer] is some(distance) { distance } else { first_guess }
 }
 
-pub fn Distances.farthest(self) -> Distance {
-  claim every entry in @measured { (entry else result) <= result }
-  claim @longest is none or @longest == result
+// The distance to the farthest member of a zone, among those that have been measured.
+pub fn Distances.farthest(self, depth: Depth) -> Distance {
+  require depth < @zones.size
 
-  @longest else first_guess
+  claim if depth == whole_group {
+    every entry in @measured { (entry else result) <= result }
+  }
+
+  claim @longest[depth] is none or @longest[depth] == result
+
+  @longest[depth] else first_guess
+}
+
+// What a request to a zone is timed by. The whole group's is the distance to the source.
+pub fn Distances.span(self, depth: Depth) -> Distance {
+  require depth < @zones.size
+
+  if depth == whole_group { @to(@zones[whole_group]) } else { @farthest(depth) }
 }
 
 pub fn Distances.hear(edit self, peer: NodeId, status: Status, now: Time) {
@@ -45,12 +64,17 @@ pub fn Distances.hear(edit self, peer: NodeId, status: Status, now: Time) {
     distance = measure(echo, status.sent_at, now) else return
     @measured.grow_to(peer + 1, none)
     @measured[peer] = distance
-    @longest = max(@longest else distance, distance)
+    for depth, zone in @zones {
+      if depth == whole_group or status.zones.get(depth) == zone {
+        @longest[depth] = max(@longest[depth] else distance, distance)
+      }
+    }
   }
 }
 
 // Whether this is `before` after one more status. The peer's timestamp is kept to be echoed, an
-// echo of this member's own gives the peer's distance, and nothing changes for anyone else.
+// echo of this member's own gives the peer's distance, which counts in just the zones that they
+// share, and nothing changes for anyone else.
 pub spec fn Distances.has_heard(
   self,
   before: Distances,
@@ -65,10 +89,14 @@ pub spec fn Distances.has_heard(
   }
 
   @own_id == before.own_id
+    and @zones == before.zones
     and echo_of(@echoes, peer) == Echo { sent_at: status.sent_at, heard_at: now }
     and @to(peer) == (found else before.to(peer))
-    and @longest
-      == if found is some(new) { max(before.longest else new, new) } else { before.longest }
+    and (every depth in 0..@zones.size {
+      was = before.longest[depth]
+      is_shared = depth == whole_group or status.zones.get(depth) == @zones[depth]
+      @longest[depth] == if is_shared and found is some(new) { max(was else new, new) } else { was }
+    })
     and every other: NodeId {
       if other != peer {
         @to(other) == before.to(other) and echo_of(@echoes, other) == echo_of(before.echoes, other)

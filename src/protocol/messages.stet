@@ -5,6 +5,13 @@ pub type NodeId = Size
 // A part of the tree, named by the site at its top. The whole group is the source's zone.
 pub type Zone = NodeId
 
+// The zones around a member, from the whole group in to its smallest.
+pub type Zones = List<Zone> where it.size > 0
+
+// A position among those. A zone has the same depth for all of its members.
+pub type Depth = Size
+pub const whole_group: Depth = 0
+
 // A packet's number. The source counts from 1.
 pub type Packet = Int where it >= 1
 
@@ -25,6 +32,7 @@ pub data Status {
   sent_at: Time,
   highest: Packet?,     // The last packet that the sender knows to exist.
   echoes: List<Echo?>,  // The latest status that it heard from each member, by NodeId.
+  zones: Zones,         // The sender's, so that a hearer can tell which of its own they share.
 }
 
 pub type Message =

@@ -2,7 +2,7 @@
 // Its driver passes it each message, and wakes it when a packet's timer is due.
 import random { Rng }
 import ./distances { Distances }
-import ./messages { Message, NodeId, Packet, Status, Time, end_of_time }
+import ./messages { Message, NodeId, Packet, Status, Time, Zones, end_of_time }
 import ./repairs { Repairer }
 import ./requests { Requester }
 
@@ -25,14 +25,14 @@ pub type Node {
   // Nobody is waiting to repair a packet that they don't have.
   claim every packet: Packet { @repairer.due(packet) is none or @requester.holds(packet) }
 
-pub fn Node.new(id: NodeId, source: NodeId, rng: Rng) -> Node {
-  claim result.requester.source == source and result.distances == Distances(id)
+pub fn Node.new(id: NodeId, zones: Zones, rng: Rng) -> Node {
+  claim result.distances == Distances(id, zones)
   claim result.highest() == 0
   claim result.requester.held_count() == 0 and result.repairer.pending_count() == 0
   claim every packet: Packet { not result.holds(packet) and result.due(packet) is none }
   claim every packet: Packet { result.repairer.last_repair(packet) is none }
 
-  Node { distances: Distances(id), requester: Requester(source), repairer: Repairer(), rng }
+  Node { distances: Distances(id, zones), requester: Requester(), repairer: Repairer(), rng }
 }
 
 // Every packet up to this one is known to exist.
@@ -67,8 +67,14 @@ pub fn Node.publish(edit self) -> Packet {
 pub fn Node.status(self, now: Time) -> Status {
   claim (result.highest else 0) == @highest()
   claim result.sent_at == now and result.echoes == @distances.echoes
+  claim result.zones == @distances.zones
 
-  Status { sent_at: now, highest: Packet.of(@highest()), echoes: @distances.echoes }
+  Status {
+    sent_at: now,
+    highest: Packet.of(@highest()),
+    echoes: @distances.echoes,
+    zones: @distances.zones,
+  }
 }
 
 pub fn Node.hear(edit self, sender: NodeId, message: Message, now: Time) -> List<Reaction> {
@@ -145,8 +151,6 @@ pub fn Node.hear(edit self, sender: NodeId, message: Message, now: Time) -> List
   claim @repairer.pending_count() == (old @repairer).pending_count() + answers_added(result)
   claim @requester.held_count() == (old @requester).held_count() + packets_added(result)
 
-  claim @requester.source == old @requester.source
-
   var reactions = List<Reaction>()
   match message {
     :original(packet) => @receive(packet, now, edit reactions)
@@ -194,7 +198,7 @@ pub fn Node.wake(edit self, packet: Packet, now: Time) -> Message? {
     }
   }
 
-  claim @distances == old @distances and @requester.source == old @requester.source
+  claim @distances == old @distances
 
   // A request is followed by a wait from the next window.
   claim if result is some(:request(_, _)) {

@@ -2,7 +2,7 @@ import ./adapting { PlainWindow }
 import ./peers { status_from }
 
 fn receiver_with(packets: [Packet]) -> Node {
-  var node = Node(1, 0, random.new(1))
+  var node = Node(1, [0], random.new(1))
   for packet in packets { _ = node.hear(0, :original(packet), 0s) }
   node
 }
@@ -42,7 +42,7 @@ test "any holder answers, unless it hears the repair first" {
 }
 
 test "a status reveals a lost final packet, once" {
-  var source = Node(0, 0, random.new(1)), node = receiver_with([1])
+  var source = Node(0, [0], random.new(1)), node = receiver_with([1])
   expect source.publish() == 1
   expect source.publish() == 2
   expect node.steps(:status(source.status(1s)), 1s) == [(2, :noticed)]
@@ -62,7 +62,7 @@ test "a duplicate request widens the window, even if the repair overtook it" (is
 // Member 1 hears from members 0, 2 and 3. Times and distances are round numbers, so that ties
 // occur.
 test "both windows adapt as a plain version's do, whatever is heard and sent" (seed: u32) {
-  var rng = random.new(seed), node = Node(1, 0, random.new(seed))
+  var rng = random.new(seed), node = Node(1, [0], random.new(seed))
   var requests = PlainWindow(200), repairs = PlainWindow(100)
   var now = 0s, distances = [100ms; 4], longest: Duration? = none
   for _ in 0..600 {

@@ -1,7 +1,7 @@
 // The side of a member that answers requests for the packets that it holds.
 import random { Rng }
 import ./distances { Distance, Distances, crossed_in_flight }
-import ./messages { Attempt, NodeId, Packet, Time }
+import ./messages { Attempt, NodeId, Packet, Time, whole_group }
 import ./pacing { Pacer }
 
 // An answer waits from 1 to 2 times the distance to the asker, until the spread adapts.
@@ -64,7 +64,7 @@ pub fn Repairer.offer(
   if @pending.has(packet) { return false }
   if @repaired_at.get(packet) is some(at) and crossed_in_flight(at, now, to_asker) { return false }
 
-  @pacer.begin_round(packet, now, to_asker, distances.farthest())
+  @pacer.begin_round(packet, now, to_asker, distances.farthest(whole_group))
   @pending[packet] = now + @pacer.draw(to_asker, edit rng)
   true
 }

@@ -1,7 +1,7 @@
 import ./peers { after_measuring }
 
 // With nothing measured, every distance is 100ms.
-const unmeasured = Distances(1)
+const unmeasured = Distances(1, [0])
 
 test "two requests get one answer, after one to two distances" (seed: u8) {
   var rng = random.new(seed), repairer = Repairer()

@@ -1,7 +1,7 @@
 // The side of a member that knows which packets it has, and asks for the others.
 import random { Rng }
 import ./distances { Distance, Distances, crossed_in_flight }
-import ./messages { Attempt, NodeId, Packet, Time, end_of_time }
+import ./messages { Attempt, NodeId, Packet, Time, whole_group }
 import ./pacing { Pacer }
 
 // A first request waits from 2 to 4 times the distance to the source, until the spread adapts.
@@ -16,7 +16,6 @@ type Backoff = Int where 1 <= it <= max_backoff
 type Want { due: Time, wait: Duration, backoff: Backoff = 1, round_began: Time? = none }
 
 pub type Requester {
-  pub readonly source: NodeId,
   pub readonly highest: Int = 0,  // Every packet up to this one is known to exist.
   wants: Map<Packet, Want> = Map(),
   pub readonly pacer: Pacer,
@@ -30,9 +29,7 @@ pub type Requester {
     @wants.get(packet) is some(want) and want.round_began is none
   }
 
-pub fn Requester.new(source: NodeId) -> Requester {
-  Requester { source, pacer: Pacer(lead, first_spread) }
-}
+pub fn Requester.new() -> Requester { Requester { pacer: Pacer(lead, first_spread) } }
 
 pub fn Requester.holds(self, packet: Packet) -> Bool {
   packet <= @highest and not @wants.has(packet)
@@ -63,14 +60,14 @@ pub fn Requester.learn_of(edit self, highest: Int, now: Time, distances: Distanc
 
   while @highest < highest {
     // Only the first packet of a gap can change the spread, so they all have the same window.
-    invariant @highest == old @highest or @pacer.is_busy(now, distances.farthest())
+    invariant @highest == old @highest or @pacer.is_busy(now, distances.farthest(whole_group))
     invariant every packet: Packet {
       if old @highest < packet <= @highest { @has_noticed(packet, now, distances) }
     }
 
     @highest += 1
-    to_source = distances.to(@source)
-    @pacer.begin_round(@highest, now, to_source, distances.farthest())
+    to_source = distances.span(whole_group)
+    @pacer.begin_round(@highest, now, to_source, distances.farthest(whole_group))
     wait = @pacer.draw(to_source, edit rng)
     @wants[@highest] = Want { due: now + wait, wait }
   }
@@ -106,7 +103,7 @@ pub fn Requester.postpone(
   is_same_round = want.round_began is some(began) and crossed_in_flight(began, now, to_asker)
   if not is_same_round {
     want.begin_round(now)
-    want.wait = max(want.wait, @pacer.draw(distances.to(@source), edit rng) * want.backoff)
+    want.wait = max(want.wait, @pacer.draw(distances.span(whole_group), edit rng) * want.backoff)
   }
 
   // The wait starts again from now. Adding it to what's left would let a neighbor who asks often
@@ -139,7 +136,7 @@ pub fn Requester.wake(
   if now < want.due { return none }
 
   want.begin_round(now)
-  want.wait = @pacer.draw(distances.to(@source), edit rng) * want.backoff
+  want.wait = @pacer.draw(distances.span(whole_group), edit rng) * want.backoff
   want.due = now + want.wait
   @pacer.note_sent(packet, now)
 }
@@ -157,7 +154,7 @@ pub spec fn Requester.has_same_timer(self, before: Requester, packet: Packet) ->
 
 // The first wait has just begun. It's at least 2 distances from the source.
 pub spec fn Requester.has_noticed(self, packet: Packet, now: Time, distances: Distances) -> Bool {
-  to_source = distances.to(@source)
+  to_source = distances.span(whole_group)
   @wants.get(packet) is some(want)
     and want.backoff == 1
     and want.round_began is none
@@ -174,7 +171,7 @@ pub spec fn Requester.has_asked(
   distances: Distances,
 ) -> Bool {
   want = @wants.get(packet) else return false
-  to_source = distances.to(@source)
+  to_source = distances.span(whole_group)
   is_next_round(want, before.wants.get(packet), now)
     and to_source * 2 * want.backoff <= want.wait <= @pacer.longest(to_source) * want.backoff
     and want.due == now + want.wait
@@ -201,7 +198,7 @@ pub spec fn Requester.has_held_back(
     return want == Want { ..last, due: want.due }
   }
 
-  (to_source, last_wait) = (distances.to(@source), was?.wait else 0s)
+  (to_source, last_wait) = (distances.span(whole_group), was?.wait else 0s)
   is_next_round(want, was, now)
     and want.wait >= max(last_wait, to_source * 2 * want.backoff)
     and want.wait <= max(last_wait, @pacer.longest(to_source) * want.backoff)

@@ -1,10 +1,10 @@
 import ./peers { after_measuring }
 
 // With nothing measured, every distance is 100ms.
-const unmeasured = Distances(1)
+const unmeasured = Distances(1, [0])
 
 fn missing_one(edit rng: Rng) -> Requester {
-  var requester = Requester(0)
+  var requester = Requester()
   requester.learn_of(1, 0s, unmeasured, edit rng)
   requester
 }
@@ -69,7 +69,7 @@ fn Requester.next_spread(edit self, edit rng: Rng) -> Int {
 }
 
 test "every wait goes by the distance to the source, whoever else is near or far" (seed: u8) {
-  var rng = random.new(seed), requester = Requester(0)
+  var rng = random.new(seed), requester = Requester()
   requester.learn_of(1, 0s, uneven(), edit rng)
   expect 20ms <= requester.first_due() <= 40ms
 
@@ -82,7 +82,7 @@ test "every wait goes by the distance to the source, whoever else is near or far
 
 test "a request that crosses a member's own widens its window, and a later one doesn't" {
   (heard_at, spread) = each((42ms, 225), (42ms + 1us, 175))
-  var rng = random.new(1), requester = Requester(0)
+  var rng = random.new(1), requester = Requester()
   requester.learn_of(1, 0s, uneven(), edit rng)
   expect requester.wake(1, 40ms, uneven(), edit rng) is not none
   requester.postpone(1, 1, 2, heard_at, uneven(), edit rng)
@@ -90,7 +90,7 @@ test "a request that crosses a member's own widens its window, and a later one d
 }
 
 test "a packet that arrives before anyone asks doesn't stop the window from adapting" {
-  var rng = random.new(1), requester = Requester(0)
+  var rng = random.new(1), requester = Requester()
   requester.learn_of(1, 0s, uneven(), edit rng)
   requester.receive(1)
 
