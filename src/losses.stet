@@ -10,8 +10,8 @@ pub data Label { kind: Kind, packet: Packet? = none }
 pub fn Label.of(message: Message) -> Label {
   match message {
     :original(packet) => Label { kind: :original, packet }
-    :request(packet, _) => Label { kind: :request, packet }
-    :repair(packet, _) => Label { kind: :repair, packet }
+    :request(packet, _, _) => Label { kind: :request, packet }
+    :repair(packet, _, _) => Label { kind: :repair, packet }
     :status(_) => Label { kind: :status }
   }
 }

@@ -159,7 +159,7 @@ fn World.perform<E>(edit self, site: NodeId, job: Job, observe: fn(Event) fails 
     }
     :wake(packet) => if @member(site).wake(packet, @now) is some(message) {
       _ = @set_alarm(site, packet)
-      if message is :repair(_, _) { @pending_answers -= 1 }
+      if message is :repair(_, _, _) { @pending_answers -= 1 }
       @multicast(site, message, observe)
     }
     :publish => {

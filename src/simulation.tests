@@ -127,7 +127,7 @@ test "retries after losses don't widen the windows of a far member that hears th
   outcome = run(scenario.parse("{text}drop {loss}"), 1, 1h, _ => {})
 
   far = outcome.nodes[4] else panic("far is a member")
-  expect far.requester.pacer.spread <= 200 and far.repairer.pacer.spread <= 100
+  expect far.requester.pacer.spread <= 200 and far.repairer.pacers[0].spread <= 100
 }
 
 // How many messages of a kind a member heard whose senders knew nothing of one that it had met.
@@ -157,7 +157,7 @@ test "a window only widens for messages that really crossed, by an eighth for ea
     member = entry else continue
     for (kind, at_first, spread) in [
       (Kind.request, 200.0, member.requester.pacer.spread),
-      (Kind.repair, 100.0, member.repairer.pacer.spread),
+      (Kind.repair, 100.0, member.repairer.pacers[0].spread),
     ] {
       expect F64(spread) <= at_first * (9.0 / 8.0).powi(crossings_heard(events, id, kind))
     }

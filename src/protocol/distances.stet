@@ -1,5 +1,5 @@
 // One member's estimates of how far away the others are, from the timestamps in status messages.
-import ./messages { Depth, Echo, NodeId, Status, Time, Zones, whole_group }
+import ./messages { Depth, Echo, NodeId, Status, Time, Zone, Zones, whole_group }
 
 // The time that a message takes to go one way.
 pub type Distance = Duration where it > 0s
@@ -28,6 +28,12 @@ pub fn Distances.new(own_id: NodeId, zones: Zones) -> Distances {
   claim every depth in 0..zones.size { result.farthest(depth) == 100ms }
 
   Distances { own_id, zones, longest: List.filled(zones.size, none) }
+}
+
+pub fn Distances.depth_of(self, zone: Zone) -> Depth {
+  claim result < @zones.size and @zones[result] == zone
+
+  @zones.find(zone) else panic("a message never leaves its zone")
 }
 
 pub fn Distances.to(self, peer: NodeId) -> Distance {

@@ -1,4 +1,5 @@
-// What the members of a group say to each other. Every message is multicast to all of them.
+// What the members of a group say to each other. A request or a repair is multicast to one zone
+// around its sender, and any other message to all of them.
 
 pub type NodeId = Size
 
@@ -15,8 +16,9 @@ pub const whole_group: Depth = 0
 // A packet's number. The source counts from 1.
 pub type Packet = Int where it >= 1
 
-// Numbers a packet's requests, and separately its repairs. Each is one more than the highest that
-// its sender had sent or heard, so a retry always has a higher number than the message it follows.
+// Numbers a packet's requests to a zone, and separately its repairs. Each is one more than the
+// highest that its sender had sent or heard there, so a retry always has a higher number than the
+// message it follows.
 pub type Attempt = Int where it >= 1
 
 // A reading of one member's clock. Members needn't agree on when their clocks started.
@@ -37,22 +39,22 @@ pub data Status {
 
 pub type Message =
   | original(Packet)
-  | request(Packet, Attempt)
-  | repair(Packet, Attempt)
+  | request(Packet, Attempt, Zone)
+  | repair(Packet, Attempt, Zone)
   | status(Status)
 
 pub spec fn Message.requests(self, packet: Packet) -> Bool {
-  self is :request(number, _) and number == packet
+  self is :request(number, _, _) and number == packet
 }
 
 pub spec fn Message.repairs(self, packet: Packet) -> Bool {
-  self is :repair(number, _) and number == packet
+  self is :repair(number, _, _) and number == packet
 }
 
 // The highest packet number that a message has, or 0.
 pub spec fn Message.highest(self) -> Int {
   match self {
-    :original(packet) | :request(packet, _) | :repair(packet, _) => packet
+    :original(packet) | :request(packet, _, _) | :repair(packet, _, _) => packet
     :status(status) => status.highest else 0
   }
 }

@@ -2,7 +2,7 @@
 // Its driver passes it each message, and wakes it when a packet's timer is due.
 import random { Rng }
 import ./distances { Distances }
-import ./messages { Message, NodeId, Packet, Status, Time, Zones, end_of_time }
+import ./messages { Message, NodeId, Packet, Status, Time, Zones, end_of_time, whole_group }
 import ./repairs { Repairer }
 import ./requests { Requester }
 
@@ -22,6 +22,8 @@ pub type Node {
   pub readonly repairer: Repairer,
   rng: Rng,
 }
+  claim @repairer.pacers.size == @distances.zones.size
+
   // Nobody is waiting to repair a packet that they don't have.
   claim every packet: Packet { @repairer.due(packet) is none or @requester.holds(packet) }
 
@@ -32,7 +34,12 @@ pub fn Node.new(id: NodeId, zones: Zones, rng: Rng) -> Node {
   claim every packet: Packet { not result.holds(packet) and result.due(packet) is none }
   claim every packet: Packet { result.repairer.last_repair(packet) is none }
 
-  Node { distances: Distances(id, zones), requester: Requester(), repairer: Repairer(), rng }
+  Node {
+    distances: Distances(id, zones),
+    requester: Requester(),
+    repairer: Repairer(zones.size),
+    rng,
+  }
 }
 
 // Every packet up to this one is known to exist.
@@ -102,23 +109,31 @@ pub fn Node.hear(edit self, sender: NodeId, message: Message, now: Time) -> List
   }
 
   // Another's request postpones this member's own.
-  claim if message is :request(packet, _) and not (old self).holds(packet) {
+  claim if message is :request(packet, _, _) and not (old self).holds(packet) {
     if (old self).due(packet) is some(before) and before <= end_of_time {
       @due(packet) is some(after) and after > before
     }
   }
 
   // And not by a moment, nor without limit, but for a whole wait from now.
-  claim if message is :request(packet, _) and not (old self).holds(packet) {
+  claim if message is :request(packet, _, _) and not (old self).holds(packet) {
     @requester.has_held_back(old @requester, packet, sender, now, @distances)
   }
 
   // A repair leaves nothing to send for that packet, neither an answer nor a request.
-  claim if message is :repair(packet, _) { @due(packet) is none }
+  claim if message is :repair(packet, _, _) { @due(packet) is none }
 
-  // A holder that's asked offers to answer.
-  claim if message is :request(packet, _) and (old self).holds(packet) {
-    @repairer.has_offered(old @repairer, packet, now, @distances.to(sender))
+  // A holder that's asked offers to answer, in the zone that was asked.
+  claim if message is :request(packet, _, zone) and (old self).holds(packet) {
+    asked = @distances.depth_of(zone)
+    @repairer.has_offered(old @repairer, packet, asked, now, @distances.to(sender))
+  }
+
+  // Nothing else starts an answer, or changes its zone.
+  claim every packet: Packet {
+    if not message.requests(packet) and not message.repairs(packet) {
+      @repairer.answer(packet) == (old @repairer).answer(packet)
+    }
   }
 
   // Only a repair that was really heard can excuse it from that.
@@ -154,20 +169,22 @@ pub fn Node.hear(edit self, sender: NodeId, message: Message, now: Time) -> List
   var reactions = List<Reaction>()
   match message {
     :original(packet) => @receive(packet, now, edit reactions)
-    :repair(packet, attempt) => {
+    :repair(packet, attempt, zone) => {
+      depth = @distances.depth_of(zone)
       @receive(packet, now, edit reactions)
-      if @repairer.stand_down(packet, attempt, now, @distances.to(sender)) {
+      if @repairer.stand_down(packet, attempt, depth, now, @distances.to(sender)) {
         reactions.push(Reaction { packet, step: :canceled })
       }
     }
-    :request(packet, attempt) => {
+    :request(packet, attempt, zone) => {
+      asked = @distances.depth_of(zone)
       @learn_of(packet, now, edit reactions)
       if not @holds(packet) {
         @requester.postpone(packet, attempt, sender, now, @distances, edit @rng)
         reactions.push(Reaction { packet, step: :postponed })
       } else {
         @requester.note_late_request(packet, attempt, now, @distances.to(sender))
-        if @repairer.offer(packet, sender, now, @distances, edit @rng) {
+        if @repairer.offer(packet, asked, sender, now, @distances, edit @rng) {
           reactions.push(Reaction { packet, step: :offered })
         }
       }
@@ -201,15 +218,25 @@ pub fn Node.wake(edit self, packet: Packet, now: Time) -> Message? {
   claim @distances == old @distances
 
   // A request is followed by a wait from the next window.
-  claim if result is some(:request(_, _)) {
+  claim if result is some(:request(_, _, _)) {
     @requester.has_asked(old @requester, packet, now, @distances)
+  }
+
+  // A repair goes to the zone that its answer was for, and every other answer stays as it was.
+  claim if result is some(:repair(_, _, zone)) {
+    (old @repairer).answer(packet) is some(answer) and zone == @distances.zones[answer.depth]
+  }
+
+  claim every other: Packet {
+    @repairer.answer(other) == (old @repairer).answer(other)
+      or (other == packet and @repairer.answer(other) is none)
   }
 
   // A false alarm changes nothing, and an answer is only sent once.
   claim if result is none { identical(self, old self) }
-  claim if result is some(:repair(_, _)) { @due(packet) is none }
+  claim if result is some(:repair(_, _, _)) { @due(packet) is none }
   claim @repairer.pending_count()
-    == (old @repairer).pending_count() - if result is some(:repair(_, _)) { 1 } else { 0 }
+    == (old @repairer).pending_count() - if result is some(:repair(_, _, _)) { 1 } else { 0 }
   claim every other: Packet {
     @repairer.last_repair(other)
       == if result is some(sent) and sent.repairs(other) {
@@ -220,11 +247,11 @@ pub fn Node.wake(edit self, packet: Packet, now: Time) -> Message? {
   }
 
   if @requester.wake(packet, now, @distances, edit @rng) is some(attempt) {
-    return :request(packet, attempt)
+    return :request(packet, attempt, @distances.zones[whole_group])
   }
 
-  if @repairer.wake(packet, now) is some(attempt) { return :repair(packet, attempt) }
-  none
+  (attempt, depth) = try @repairer.wake(packet, now)
+  :repair(packet, attempt, @distances.zones[depth])
 }
 
 fn Node.learn_of(edit self, highest: Int, now: Time, edit reactions: List<Reaction>) {

@@ -15,30 +15,30 @@ test "a gap is noticed, asked for and filled" {
   var node = receiver_with([1])
   expect node.steps(:original(4), 0s) == [(2, :noticed), (3, :noticed), (4, :received)]
   expect node.wake(2, 1ms) is none
-  expect node.wake(2, 400ms) == :request(2, 1)
-  expect node.steps(:repair(2, 1), 500ms) == [(2, :received)]
+  expect node.wake(2, 400ms) == :request(2, 1, 0)
+  expect node.steps(:repair(2, 1, 0), 500ms) == [(2, :received)]
   expect node.due(2) is none and node.due(3) is not none
 }
 
 test "another's request postpones a node's own, which is still sent if no repair comes" {
   var node = receiver_with([2])
-  expect node.steps(:request(1, 1), 100ms) == [(1, :postponed)]
+  expect node.steps(:request(1, 1, 0), 100ms) == [(1, :postponed)]
   expect node.wake(1, 400ms) is none
-  expect node.wake(1, 900ms) == :request(1, 2)
+  expect node.wake(1, 900ms) == :request(1, 2, 0)
 }
 
 test "a request reveals a packet that the node hadn't heard of" {
   var node = receiver_with([])
-  expect node.steps(:request(2, 1), 0s) == [(1, :noticed), (2, :noticed), (2, :postponed)]
+  expect node.steps(:request(2, 1, 0), 0s) == [(1, :noticed), (2, :noticed), (2, :postponed)]
 }
 
 test "any holder answers, unless it hears the repair first" {
   var node = receiver_with([1, 2])
-  expect node.steps(:request(1, 1), 0s) == [(1, :offered)]
-  expect node.steps(:request(2, 1), 0s) == [(2, :offered)]
-  expect node.steps(:repair(1, 1), 50ms) == [(1, :canceled)]
+  expect node.steps(:request(1, 1, 0), 0s) == [(1, :offered)]
+  expect node.steps(:request(2, 1, 0), 0s) == [(2, :offered)]
+  expect node.steps(:repair(1, 1, 0), 50ms) == [(1, :canceled)]
   expect node.wake(1, 200ms) is none
-  expect node.wake(2, 200ms) == :repair(2, 1)
+  expect node.wake(2, 200ms) == :repair(2, 1, 0)
 }
 
 test "a status reveals a lost final packet, once" {
@@ -51,9 +51,9 @@ test "a status reveals a lost final packet, once" {
 
 test "a duplicate request widens the window, even if the repair overtook it" (is_overtaken: Bool) {
   var node = receiver_with([2])
-  expect node.wake(1, 400ms) == :request(1, 1)
-  if is_overtaken { _ = node.hear(2, :repair(1, 1), 410ms) }
-  _ = node.hear(3, :request(1, 1), 420ms)
+  expect node.wake(1, 400ms) == :request(1, 1, 0)
+  if is_overtaken { _ = node.hear(2, :repair(1, 1, 0), 410ms) }
+  _ = node.hear(3, :request(1, 1, 0), 420ms)
 
   _ = node.hear(0, :original(4), 1h)
   expect node.requester.pacer.spread == 225
@@ -69,8 +69,9 @@ test "both windows adapt as a plain version's do, whatever is heard and sent" (s
     now += [0ms, 0ms, 10ms, 10ms, 20ms, 40ms, 200ms][rng.below(7)]
     for known in 1..=node.highest() {
       sent = node.wake(known, now) else continue
-      :request(_, attempt) | :repair(_, attempt) = sent else panic("a timer sends one of those")
-      edit window = if sent is :request(_, _) { requests } else { repairs }
+      :request(_, attempt, _) | :repair(_, attempt, _) =
+        sent else panic("a timer sends one of those")
+      edit window = if sent is :request(_, _, _) { requests } else { repairs }
       expect attempt == window.next_attempt(known)
       window.note(known, attempt, now, none)
     }
@@ -80,8 +81,8 @@ test "both windows adapt as a plain version's do, whatever is heard and sent" (s
     attempt = rng.between(1, 3)
     message: Message = match rng.below(9) {
       0 => :original(packet)
-      1..=3 => :repair(packet, attempt)
-      4..=7 => :request(packet, attempt)
+      1..=3 => :repair(packet, attempt, 0)
+      4..=7 => :request(packet, attempt, 0)
       else => {
         distances[sender] = [5ms, 10ms, 20ms, 100ms][rng.below(4)]
         longest = max(longest else 0s, distances[sender])
@@ -99,9 +100,9 @@ test "both windows adapt as a plain version's do, whatever is heard and sent" (s
       }
     }
 
-    if message is :request(_, _) { requests.note(packet, attempt, now, distances[sender]) }
-    if message is :repair(_, _) { repairs.note(packet, attempt, now, distances[sender]) }
+    if message is :request(_, _, _) { requests.note(packet, attempt, now, distances[sender]) }
+    if message is :repair(_, _, _) { repairs.note(packet, attempt, now, distances[sender]) }
     expect node.requester.pacer.spread == requests.spread
-    expect node.repairer.pacer.spread == repairs.spread
+    expect node.repairer.pacers[0].spread == repairs.spread
   }
 }

@@ -1,5 +1,5 @@
 // Randomized waits that grow with distance, and adapt to the duplicates that they let through.
-// A member has one Pacer for its requests and another for its repairs.
+// For each of its zones, a member has one Pacer for its requests and another for its repairs.
 import random { Rng }
 import ./distances { Distance, crossed_in_flight }
 import ./messages { Attempt, Packet, Time }
