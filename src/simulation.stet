@@ -3,13 +3,13 @@ part proofs/simulation
 
 import random
 import ./losses { Label, Losses }
-import ./protocol/messages { Message, NodeId, Packet, Time, end_of_time }
+import ./protocol/messages { Message, NodeId, Packet, Time, Zone, end_of_time }
 import ./protocol/node { Node, Reaction, answers_added, packets_added }
 import ./scenario { Scenario }
 import ./tree { source }
 
 // One message. Serial numbers follow the order in which messages were sent.
-pub data Multicast { serial: Int, sender: NodeId, label: Label }
+pub data Multicast { serial: Int, sender: NodeId, label: Label, zone: Zone }
 
 // Something that happened to a message at a site.
 pub data Event { at: Time, site: NodeId, multicast: Multicast, what: Happening }
@@ -185,13 +185,19 @@ fn World.multicast<E>(
     @agenda_is_causal()
   }
 
-  multicast = Multicast { serial: @multicast_count, sender, label: Label.of(message) }
+  zone = match message {
+    :request(_, _, chosen) | :repair(_, _, chosen) => chosen
+    :original(_) | :status(_) => source
+  }
+
+  multicast = Multicast { serial: @multicast_count, sender, label: Label.of(message), zone }
   @multicast_count += 1
   observe(Event { at: @now, site: sender, multicast, what: :sent })
   @forward(sender, Frozen.of(Envelope { multicast, message }), none, observe)
 }
 
-// Puts a copy on each of the site's links, apart from the one that it came by.
+// Puts a copy on each of the site's links, apart from the one that it came by, and one that leaves
+// its zone.
 fn World.forward<E>(
   edit self,
   site: NodeId,
@@ -205,7 +211,7 @@ fn World.forward<E>(
 
   multicast = envelope.multicast
   for link in @plan.tree.sites[site].links {
-    if link.to == came_from { continue }
+    if link.to == came_from or tree.leaves_zone(multicast.zone, site, link.to) { continue }
     if @losses.drops(multicast.label, site, link.to, @now) {
       observe(Event { at: @now, site, multicast, what: :dropped(link.to) })
       continue

@@ -22,6 +22,18 @@ test "one request and one nearby answer mend a whole branch" (seed: u8) {
   expect senders(plan, events, :repair) == ["holder"]
 }
 
+test "a loss in a zone is mended there, and a line on the link above it drops nothing" (seed: u8) {
+  script = "zone near\ndrop original 2 from near to far1\ndrop all 2 from near to holder"
+  plan = scenario.parse(chain + script)
+  outcome = run(plan, seed, 1h, event => {
+    if event.multicast.label.kind is :request | :repair {
+      expect event.multicast.zone == 2 and event.site >= 2
+    }
+  })
+
+  expect outcome.is_complete and outcome.idle_lines == [8]
+}
+
 test "with no losses, nobody asks" (seed: u16) {
   plan = Scenario { ..random_scenario(seed), rules: [] }
   expect senders(plan, events_of(plan, seed), :request) == []
@@ -59,7 +71,7 @@ test "whatever is lost, everyone gets everything, and nobody speaks out of turn"
   var sent_at = List<Time>(), copies = Set<(NodeId, Int)>()
   var held = Set<(NodeId, Int)>(), may_answer = Set<(NodeId, Int)>()
   for event in events_of(plan, seed) {
-    Multicast { serial, sender, label } = event.multicast
+    Multicast { serial, sender, label, .. } = event.multicast
     match event.what {
       :sent => sent_at.push(event.at)
       :heard => {
@@ -127,7 +139,7 @@ test "retries after losses don't widen the windows of a far member that hears th
   outcome = run(scenario.parse("{text}drop {loss}"), 1, 1h, _ => {})
 
   far = outcome.nodes[4] else panic("far is a member")
-  expect far.requester.pacer.spread <= 200 and far.repairer.pacers[0].spread <= 100
+  expect far.requester.pacers[0].spread <= 200 and far.repairer.pacers[0].spread <= 100
 }
 
 // How many messages of a kind a member heard whose senders knew nothing of one that it had met.
@@ -156,7 +168,7 @@ test "a window only widens for messages that really crossed, by an eighth for ea
   for id, entry in outcome.nodes {
     member = entry else continue
     for (kind, at_first, spread) in [
-      (Kind.request, 200.0, member.requester.pacer.spread),
+      (Kind.request, 200.0, member.requester.pacers[0].spread),
       (Kind.repair, 100.0, member.repairer.pacers[0].spread),
     ] {
       expect F64(spread) <= at_first * (9.0 / 8.0).powi(crossings_heard(events, id, kind))

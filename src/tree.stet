@@ -73,6 +73,9 @@ pub fn Tree.zones_around(self, id: NodeId) -> Zones {
 // The source has none. Any other site's first link leads to it.
 fn Tree.parent(self, id: NodeId) -> NodeId { @sites[id].links[0].to }
 
+// Whether a link from a site in the zone leads out of it. Only the one above its top does.
+pub fn leaves_zone(zone: Zone, from: NodeId, to: NodeId) -> Bool { from == zone and to < from }
+
 test "links go both ways, and only members besides the source are receivers" {
   var tree = Tree("studio")
   tree.add("core", :router, source, 10ms)

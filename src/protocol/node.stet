@@ -22,7 +22,7 @@ pub type Node {
   pub readonly repairer: Repairer,
   rng: Rng,
 }
-  claim @repairer.pacers.size == @distances.zones.size
+  claim @requester.pacers.size == @repairer.pacers.size == @distances.zones.size
 
   // Nobody is waiting to repair a packet that they don't have.
   claim every packet: Packet { @repairer.due(packet) is none or @requester.holds(packet) }
@@ -36,7 +36,7 @@ pub fn Node.new(id: NodeId, zones: Zones, rng: Rng) -> Node {
 
   Node {
     distances: Distances(id, zones),
-    requester: Requester(),
+    requester: Requester(zones.size),
     repairer: Repairer(zones.size),
     rng,
   }
@@ -94,7 +94,7 @@ pub fn Node.hear(edit self, sender: NodeId, message: Message, now: Time) -> List
   // A packet is known of as soon as any message has its number or a later one.
   claim @highest() == max((old self).highest(), message.highest())
 
-  // Each loss that this reveals gets a first wait, which goes by the distance to the source.
+  // Each loss that this reveals gets a first wait, which is for the member's smallest zone.
   claim every packet: Packet {
     if (old self).highest() < packet <= @highest() and not is_about(message, packet) {
       @requester.has_noticed(packet, now, @distances)
@@ -116,8 +116,16 @@ pub fn Node.hear(edit self, sender: NodeId, message: Message, now: Time) -> List
   }
 
   // And not by a moment, nor without limit, but for a whole wait from now.
-  claim if message is :request(packet, _, _) and not (old self).holds(packet) {
-    @requester.has_held_back(old @requester, packet, sender, now, @distances)
+  claim if message is :request(packet, _, zone) and not (old self).holds(packet) {
+    asked = @distances.depth_of(zone)
+    @requester.has_held_back(old @requester, packet, asked, sender, now, @distances)
+  }
+
+  // Nothing sends a member back to a smaller zone.
+  claim every packet: Packet {
+    if (old @requester).depth(packet) is some(before) and @requester.depth(packet) is some(after) {
+      after <= before
+    }
   }
 
   // A repair leaves nothing to send for that packet, neither an answer nor a request.
@@ -180,10 +188,10 @@ pub fn Node.hear(edit self, sender: NodeId, message: Message, now: Time) -> List
       asked = @distances.depth_of(zone)
       @learn_of(packet, now, edit reactions)
       if not @holds(packet) {
-        @requester.postpone(packet, attempt, sender, now, @distances, edit @rng)
+        @requester.postpone(packet, attempt, asked, sender, now, @distances, edit @rng)
         reactions.push(Reaction { packet, step: :postponed })
       } else {
-        @requester.note_late_request(packet, attempt, now, @distances.to(sender))
+        @requester.note_late_request(packet, attempt, asked, now, @distances.to(sender))
         if @repairer.offer(packet, asked, sender, now, @distances, edit @rng) {
           reactions.push(Reaction { packet, step: :offered })
         }
@@ -218,8 +226,15 @@ pub fn Node.wake(edit self, packet: Packet, now: Time) -> Message? {
   claim @distances == old @distances
 
   // A request is followed by a wait from the next window.
-  claim if result is some(:request(_, _, _)) {
-    @requester.has_asked(old @requester, packet, now, @distances)
+  claim if result is some(:request(_, _, zone)) {
+    (old @requester).depth(packet) is some(asked)
+      and zone == @distances.zones[asked]
+      and @requester.has_asked(old @requester, packet, asked, now, @distances)
+  }
+
+  // No zone strands a packet. The next request goes one zone farther, or to the whole group again.
+  claim if result is some(:request(_, _, _)) and (old @requester).depth(packet) is some(asked) {
+    @requester.depth(packet) == max(asked - 1, whole_group)
   }
 
   // A repair goes to the zone that its answer was for, and every other answer stays as it was.
@@ -246,8 +261,8 @@ pub fn Node.wake(edit self, packet: Packet, now: Time) -> Message? {
       }
   }
 
-  if @requester.wake(packet, now, @distances, edit @rng) is some(attempt) {
-    return :request(packet, attempt, @distances.zones[whole_group])
+  if @requester.wake(packet, now, @distances, edit @rng) is some((attempt, depth)) {
+    return :request(packet, attempt, @distances.zones[depth])
   }
 
   (attempt, depth) = try @repairer.wake(packet, now)

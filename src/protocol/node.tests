@@ -56,7 +56,7 @@ test "a duplicate request widens the window, even if the repair overtook it" (is
   _ = node.hear(3, :request(1, 1, 0), 420ms)
 
   _ = node.hear(0, :original(4), 1h)
-  expect node.requester.pacer.spread == 225
+  expect node.requester.pacers[0].spread == 225
 }
 
 // Member 1 hears from members 0, 2 and 3. Times and distances are round numbers, so that ties
@@ -102,7 +102,7 @@ test "both windows adapt as a plain version's do, whatever is heard and sent" (s
 
     if message is :request(_, _, _) { requests.note(packet, attempt, now, distances[sender]) }
     if message is :repair(_, _, _) { repairs.note(packet, attempt, now, distances[sender]) }
-    expect node.requester.pacer.spread == requests.spread
+    expect node.requester.pacers[0].spread == requests.spread
     expect node.repairer.pacers[0].spread == repairs.spread
   }
 }

@@ -1,35 +1,59 @@
 // The side of a member that knows which packets it has, and asks for the others.
 import random { Rng }
 import ./distances { Distance, Distances, crossed_in_flight }
-import ./messages { Attempt, NodeId, Packet, Time, whole_group }
+import ./messages { Attempt, Depth, NodeId, Packet, Time, whole_group }
 import ./pacing { Pacer }
 
-// A first request waits from 2 to 4 times the distance to the source, until the spread adapts.
+// A zone's first wait is from 2 to 4 spans, until the spread adapts.
 const lead = 2
 const first_spread = 200
+
+// A zone that's been asked has this many of its spans to answer, before the next one's wait begins.
+const spans_to_answer = 4
 
 // Waits stop doubling here, so that a long outage isn't followed by as long a silence.
 const max_backoff = 64
 type Backoff = Int where 1 <= it <= max_backoff
 
-// A missing packet's timer. A round is one request, and any others within a round trip of it.
-type Want { due: Time, wait: Duration, backoff: Backoff = 1, round_began: Time? = none }
+// A missing packet's timer, and the zone that it will ask. Only the whole group is asked more than
+// once. There, a round is one request, and any others within a round trip of it.
+type Want {
+  due: Time,
+  wait: Duration,
+  depth: Depth,
+  backoff: Backoff = 1,
+  round_began: Time? = none,
+}
 
 pub type Requester {
   pub readonly highest: Int = 0,  // Every packet up to this one is known to exist.
   wants: Map<Packet, Want> = Map(),
-  pub readonly pacer: Pacer,
+  pub readonly pacers: List<Pacer>,  // By depth.
 }
-  claim @highest >= 0 and @pacer.lead == lead
-  claim every packet, _ in @wants { packet <= @highest }
+  claim @highest >= 0 and @pacers.size > 0
+  claim every pacer in @pacers { pacer.lead == lead }
+  claim every packet, want in @wants { packet <= @highest and want.depth < @pacers.size }
 
-  // The pacer never waits for a request that has been made already, or that will never be made.
-  // The first would spoil its count of duplicates, and the second would stop it adapting for good.
-  claim if @pacer.waiting_on() is some(packet) {
-    @wants.get(packet) is some(want) and want.round_began is none
+  // Only requests to the whole group double a wait.
+  claim every _, want in @wants {
+    want.depth == whole_group or (want.backoff == 1 and want.round_began is none)
   }
 
-pub fn Requester.new() -> Requester { Requester { pacer: Pacer(lead, first_spread) } }
+  // A pacer never waits for a request that has been made already, or that will never be made.
+  // The first would spoil its count of duplicates, and the second would stop it adapting for good.
+  claim every depth, pacer in @pacers {
+    if pacer.waiting_on() is some(packet) {
+      @wants.get(packet) is some(want) and want.depth == depth and want.round_began is none
+    }
+  }
+
+pub fn Requester.new(zone_count: Size) -> Requester {
+  require zone_count > 0
+
+  Requester { pacers: List.filled(zone_count, Pacer(lead, first_spread)) }
+}
+
+fn Requester.smallest_zone(self) -> Depth { @pacers.size - 1 }
 
 pub fn Requester.holds(self, packet: Packet) -> Bool {
   packet <= @highest and not @wants.has(packet)
@@ -46,8 +70,13 @@ pub spec fn Requester.held_count(self) -> Int {
 
 pub fn Requester.due(self, packet: Packet) -> Time? { @wants.get(packet)?.due }
 
+// The zone that this member will ask next for a missing packet.
+pub spec fn Requester.depth(self, packet: Packet) -> Depth? { @wants.get(packet)?.depth }
+
 // Starts a timer for each packet up to `highest` that hadn't been heard of.
 pub fn Requester.learn_of(edit self, highest: Int, now: Time, distances: Distances, edit rng: Rng) {
+  require distances.zones.size == @pacers.size
+
   claim @highest == max(old @highest, highest) and @held_count() == (old self).held_count()
   claim every packet: Packet { @holds(packet) == (old self).holds(packet) }
   claim every packet: Packet {
@@ -58,18 +87,19 @@ pub fn Requester.learn_of(edit self, highest: Int, now: Time, distances: Distanc
     if old @highest < packet <= highest { @has_noticed(packet, now, distances) }
   }
 
+  depth = @smallest_zone()
   while @highest < highest {
     // Only the first packet of a gap can change the spread, so they all have the same window.
-    invariant @highest == old @highest or @pacer.is_busy(now, distances.farthest(whole_group))
+    invariant @highest == old @highest or @pacers[depth].is_busy(now, distances.farthest(depth))
     invariant every packet: Packet {
       if old @highest < packet <= @highest { @has_noticed(packet, now, distances) }
     }
 
     @highest += 1
-    to_source = distances.span(whole_group)
-    @pacer.begin_round(@highest, now, to_source, distances.farthest(whole_group))
-    wait = @pacer.draw(to_source, edit rng)
-    @wants[@highest] = Want { due: now + wait, wait }
+    span = distances.span(depth)
+    @pacers[depth].begin_round(@highest, now, span, distances.farthest(depth))
+    wait = @pacers[depth].draw(span, edit rng)
+    @wants[@highest] = Want { due: now + wait, wait, depth }
   }
 }
 
@@ -77,8 +107,7 @@ pub fn Requester.receive(edit self, packet: Packet) {
   require packet - 1 <= @highest  // Any gap before it has been noticed.
 
   @highest = max(@highest, packet)
-  @wants.swap_remove(packet)
-  @pacer.end_round(packet)
+  if @wants.swap_remove(packet) is some(want) { @pacers[want.depth].end_round(packet) }
 }
 
 // Holds back this member's own request, since someone else has asked.
@@ -86,30 +115,36 @@ pub fn Requester.postpone(
   edit self,
   packet: Packet,
   attempt: Attempt,
+  asked: Depth,
   asker: NodeId,
   now: Time,
   distances: Distances,
   edit rng: Rng,
 ) {
+  require asked < @pacers.size, distances.zones.size == @pacers.size
+
   claim if (old self).due(packet) is not none {
-    @has_held_back(old self, packet, asker, now, distances)
+    @has_held_back(old self, packet, asked, asker, now, distances)
   }
 
   claim every other: Packet { other == packet or @has_same_timer(old self, other) }
-  claim @pacer.spread == old @pacer.spread
+  claim @pacers.size == old @pacers.size
+  claim @pacers[@smallest_zone()].spread == (old @pacers)[@smallest_zone()].spread
 
   edit want = @wants.get(packet) else return
   to_asker = distances.to(asker)
+  if asked < want.depth { want.move_to(asked, packet, now, distances, edit @pacers) }
+  @pacers[asked].note_heard(packet, attempt, now, to_asker)
+
   is_same_round = want.round_began is some(began) and crossed_in_flight(began, now, to_asker)
-  if not is_same_round {
-    want.begin_round(now)
-    want.wait = max(want.wait, @pacer.draw(distances.span(whole_group), edit rng) * want.backoff)
+  if asked == want.depth and not is_same_round {
+    wait = want.advance(packet, now, distances, edit @pacers, edit rng)
+    want.wait = max(want.wait, wait)
   }
 
   // The wait starts again from now. Adding it to what's left would let a neighbor who asks often
   // put this request off without limit.
   want.due = max(now + want.wait, want.due + 1us)
-  @pacer.note_heard(packet, attempt, now, to_asker)
 }
 
 // Someone has asked for a packet that this member holds. If it was missing here a moment ago, that
@@ -118,32 +153,65 @@ pub fn Requester.note_late_request(
   edit self,
   packet: Packet,
   attempt: Attempt,
+  asked: Depth,
   now: Time,
   to_asker: Distance,
 ) {
-  @pacer.note_heard(packet, attempt, now, to_asker)
+  @pacers[asked].note_heard(packet, attempt, now, to_asker)
 }
 
-// If it's time to ask for the packet, sets the timer to ask again and returns the request's number.
+// If it's time to ask for the packet, sets the timer to ask again, and returns the request's number
+// and its zone.
 pub fn Requester.wake(
   edit self,
   packet: Packet,
   now: Time,
   distances: Distances,
   edit rng: Rng,
-) -> Attempt? {
+) -> (Attempt, Depth)? {
   edit want = @wants.get(packet) else return none
   if now < want.due { return none }
 
-  want.begin_round(now)
-  want.wait = @pacer.draw(distances.span(whole_group), edit rng) * want.backoff
+  asked = want.depth
+  attempt = @pacers[asked].note_sent(packet, now)
+  want.wait = want.advance(packet, now, distances, edit @pacers, edit rng)
   want.due = now + want.wait
-  @pacer.note_sent(packet, now)
+  (attempt, asked)
 }
 
-fn Want.begin_round(edit self, now: Time) {
-  @round_began = now
-  @backoff = min(@backoff * 2, max_backoff)
+// The present zone has just been asked. Moves to the next one out, or to the whole group's next
+// round, and draws a wait for that.
+fn Want.advance(
+  edit self,
+  packet: Packet,
+  now: Time,
+  distances: Distances,
+  edit pacers: List<Pacer>,
+  edit rng: Rng,
+) -> Duration {
+  asked_span = distances.span(@depth)
+  if @depth == whole_group {
+    @round_began = now
+    @backoff = min(@backoff * 2, max_backoff)
+    return pacers[whole_group].draw(asked_span, edit rng) * @backoff
+  }
+
+  @move_to(@depth - 1, packet, now, distances, edit pacers)
+  asked_span * spans_to_answer + pacers[@depth].draw(distances.span(@depth), edit rng)
+}
+
+// Leaves the present zone's round, and joins a wider one's.
+fn Want.move_to(
+  edit self,
+  depth: Depth,
+  packet: Packet,
+  now: Time,
+  distances: Distances,
+  edit pacers: List<Pacer>,
+) {
+  pacers[@depth].end_round(packet)
+  pacers[depth].begin_round(packet, now, distances.span(depth), distances.farthest(depth))
+  @depth = depth
 }
 
 // The rest of this file defines what Node's claims say about a missing packet's timer.
@@ -152,37 +220,42 @@ pub spec fn Requester.has_same_timer(self, before: Requester, packet: Packet) ->
   @wants.get(packet) == before.wants.get(packet)
 }
 
-// The first wait has just begun. It's at least 2 distances from the source.
+// The first wait has just begun. It's for the smallest zone, and at least 2 of its spans.
 pub spec fn Requester.has_noticed(self, packet: Packet, now: Time, distances: Distances) -> Bool {
-  to_source = distances.span(whole_group)
+  depth = distances.zones.size - 1
   @wants.get(packet) is some(want)
+    and want.depth == depth
     and want.backoff == 1
     and want.round_began is none
-    and to_source * 2 <= want.wait <= @pacer.longest(to_source)
+    and distances.span(depth) * 2 <= want.wait <= @longest_first_wait(depth, distances)
     and want.due == now + want.wait
 }
 
-// This member has just asked, and will ask again after a wait from the next window.
+// This member has just asked a zone, and will ask again after a wait from the next window.
 pub spec fn Requester.has_asked(
   self,
   before: Requester,
   packet: Packet,
+  asked: Depth,
   now: Time,
   distances: Distances,
 ) -> Bool {
   want = @wants.get(packet) else return false
-  to_source = distances.span(whole_group)
-  is_next_round(want, before.wants.get(packet), now)
-    and to_source * 2 * want.backoff <= want.wait <= @pacer.longest(to_source) * want.backoff
+  (shortest, longest) = @next_window(asked, want.backoff, distances)
+  before.depth(packet) == asked
+    and follows_request(want, before.wants.get(packet), asked, now)
+    and shortest <= want.wait <= longest
     and want.due == now + want.wait
 }
 
-// Someone else has just asked, so a whole wait begins again. Within a round it's as long as the
-// last one. Otherwise it's from the next window, unless the last one was longer.
+// Someone else has just asked, so a whole wait begins again. Within a round, or if this member has
+// moved beyond that zone, it's as long as the last one. Otherwise it's from the next window, unless
+// the last one was longer.
 pub spec fn Requester.has_held_back(
   self,
   before: Requester,
   packet: Packet,
+  asked: Depth,
   asker: NodeId,
   now: Time,
   distances: Distances,
@@ -192,19 +265,44 @@ pub spec fn Requester.has_held_back(
   restart = now + want.wait
   if not (restart <= want.due <= max(restart, was?.due else restart) + 1us) { return false }
 
-  if was is some(last)
-      and last.round_began is some(began)
-      and now - began <= distances.to(asker) * 2 {
-    return want == Want { ..last, due: want.due }
+  if was is some(last) {
+    is_same_round = last.round_began is some(began) and now - began <= distances.to(asker) * 2
+    if is_same_round or asked > last.depth { return want == Want { ..last, due: want.due } }
   }
 
-  (to_source, last_wait) = (distances.span(whole_group), was?.wait else 0s)
-  is_next_round(want, was, now)
-    and want.wait >= max(last_wait, to_source * 2 * want.backoff)
-    and want.wait <= max(last_wait, @pacer.longest(to_source) * want.backoff)
+  // If the request itself revealed the loss, the last wait was a first one that had just been
+  // drawn.
+  last_at_most = was?.wait else @longest_first_wait(distances.zones.size - 1, distances)
+  (shortest, longest) = @next_window(asked, want.backoff, distances)
+  follows_request(want, was, asked, now)
+    and max(was?.wait else 0s, shortest) <= want.wait <= max(last_at_most, longest)
 }
 
-// Each round's window is twice the last one's, up to 64 times the first.
-spec fn is_next_round(want: Want, was: Want?, now: Time) -> Bool {
-  want.round_began == now and want.backoff == min((was?.backoff else 1) * 2, 64)
+spec fn Requester.longest_first_wait(self, depth: Depth, distances: Distances) -> Duration {
+  @pacers[depth].longest(distances.span(depth))
+}
+
+// The shortest and the longest wait that can be drawn once a zone has been asked.
+spec fn Requester.next_window(
+  self,
+  asked: Depth,
+  backoff: Backoff,
+  distances: Distances,
+) -> (Duration, Duration) {
+  span = distances.span(asked)
+  if asked == whole_group {
+    return (span * 2 * backoff, @longest_first_wait(asked, distances) * backoff)
+  }
+
+  (span * 4 + distances.span(asked - 1) * 2, span * 4 + @longest_first_wait(asked - 1, distances))
+}
+
+// A request to a zone leads to the one just outside. In the whole group, each round's window is
+// twice the last one's, up to 64 times the first.
+spec fn follows_request(want: Want, was: Want?, asked: Depth, now: Time) -> Bool {
+  if asked != whole_group { return want.depth == asked - 1 and want.backoff == 1 }
+
+  want.depth == whole_group
+    and want.round_began == now
+    and want.backoff == min((was?.backoff else 1) * 2, 64)
 }

@@ -1,10 +1,10 @@
-import ./peers { after_measuring }
+import ./peers { after_measuring, in_lab }
 
 // With nothing measured, every distance is 100ms.
 const unmeasured = Distances(1, [0])
 
 fn missing_one(edit rng: Rng) -> Requester {
-  var requester = Requester()
+  var requester = Requester(1)
   requester.learn_of(1, 0s, unmeasured, edit rng)
   requester
 }
@@ -36,24 +36,24 @@ test "unanswered requests go on, at waits that double up to a limit" (seed: u8) 
 
 test "a request that's heard lengthens the wait, and its duplicates don't double it" (seed: u8) {
   var rng = random.new(seed), requester = missing_one(edit rng)
-  requester.postpone(1, 1, 2, 50ms, unmeasured, edit rng)
+  requester.postpone(1, 1, whole_group, 2, 50ms, unmeasured, edit rng)
   wait = requester.first_due() - 50ms
   expect 400ms <= wait <= 800ms
 
   for asker in 3..50 {
-    requester.postpone(1, 1, asker, 201ms + asker * 1ms, unmeasured, edit rng)
+    requester.postpone(1, 1, whole_group, asker, 201ms + asker * 1ms, unmeasured, edit rng)
   }
 
   expect requester.first_due() == 250ms + wait
 
-  requester.postpone(1, 1, 2, 251ms, unmeasured, edit rng)
+  requester.postpone(1, 1, whole_group, 2, 251ms, unmeasured, edit rng)
   expect 800ms <= requester.first_due() - 251ms <= 1600ms
 }
 
 test "a thousand rounds of a neighbor's requests don't pile up" (seed: u8) {
   var rng = random.new(seed), requester = missing_one(edit rng)
   for round in 0..=1000 {
-    requester.postpone(1, 1, 2, round * 300ms, unmeasured, edit rng)
+    requester.postpone(1, 1, whole_group, 2, round * 300ms, unmeasured, edit rng)
   }
 
   expect requester.first_due() - 300s <= 400ms * 64
@@ -65,39 +65,115 @@ fn uneven() -> Distances { after_measuring([(0, 10ms), (2, 1ms), (3, 300ms)]) }
 // The spread that a loss long afterward is timed with.
 fn Requester.next_spread(edit self, edit rng: Rng) -> Int {
   @learn_of(@highest + 1, 1h, uneven(), edit rng)
-  @pacer.spread
+  @pacers[whole_group].spread
 }
 
 test "every wait goes by the distance to the source, whoever else is near or far" (seed: u8) {
-  var rng = random.new(seed), requester = Requester()
+  var rng = random.new(seed), requester = Requester(1)
   requester.learn_of(1, 0s, uneven(), edit rng)
   expect 20ms <= requester.first_due() <= 40ms
 
   expect requester.wake(1, 1s, uneven(), edit rng) is not none
   expect 40ms <= requester.first_due() - 1s <= 80ms
 
-  requester.postpone(1, 1, each(2, 3), 2s, uneven(), edit rng)
+  requester.postpone(1, 1, whole_group, each(2, 3), 2s, uneven(), edit rng)
   expect 80ms <= requester.first_due() - 2s <= 160ms
 }
 
 test "a request that crosses a member's own widens its window, and a later one doesn't" {
   (heard_at, spread) = each((42ms, 225), (42ms + 1us, 175))
-  var rng = random.new(1), requester = Requester()
+  var rng = random.new(1), requester = Requester(1)
   requester.learn_of(1, 0s, uneven(), edit rng)
   expect requester.wake(1, 40ms, uneven(), edit rng) is not none
-  requester.postpone(1, 1, 2, heard_at, uneven(), edit rng)
+  requester.postpone(1, 1, whole_group, 2, heard_at, uneven(), edit rng)
   expect requester.next_spread(edit rng) == spread
 }
 
 test "a packet that arrives before anyone asks doesn't stop the window from adapting" {
-  var rng = random.new(1), requester = Requester()
+  var rng = random.new(1), requester = Requester(1)
   requester.learn_of(1, 0s, uneven(), edit rng)
   requester.receive(1)
 
   requester.learn_of(2, 1s, uneven(), edit rng)
   for asker in [2, 3] {
-    requester.postpone(2, 1, asker, 1s + 5ms, uneven(), edit rng)
+    requester.postpone(2, 1, whole_group, asker, 1s + 5ms, uneven(), edit rng)
   }
 
   expect requester.next_spread(edit rng) == 225
+}
+
+// The depths of the zones of `in_lab`, whose spans are 9ms and 3ms. The whole group's is 40ms.
+const campus: Depth = 1
+const lab: Depth = 2
+
+fn missing_in_lab(edit rng: Rng) -> Requester {
+  var requester = Requester(3)
+  requester.learn_of(1, 0s, in_lab(), edit rng)
+  requester
+}
+
+test "a member asks each zone once, and then the whole group at waits that double" (seed: u8) {
+  var rng = random.new(seed), requester = missing_in_lab(edit rng), now = 0s
+  for (shortest, longest, request) in [
+    (6ms, 12ms, (1, lab)),
+    (12ms + 18ms, 12ms + 36ms, (1, campus)),
+    (36ms + 80ms, 36ms + 160ms, (1, whole_group)),
+    (160ms, 320ms, (2, whole_group)),
+    (320ms, 640ms, (3, whole_group)),
+  ] {
+    expect shortest <= requester.first_due() - now <= longest
+    now = requester.first_due()
+    expect requester.wake(1, now, in_lab(), edit rng) == request
+  }
+}
+
+test "hearing a zone asked moves a member to the one just outside it" (seed: u8) {
+  (asked, shortest, longest, next) = each(
+    (lab, 12ms + 18ms, 12ms + 36ms, (1, campus)),
+    (campus, 36ms + 80ms, 36ms + 160ms, (1, whole_group)),
+    (whole_group, 160ms, 320ms, (2, whole_group)),
+  )
+  var rng = random.new(seed), requester = missing_in_lab(edit rng)
+  requester.postpone(1, 1, asked, 2, 1ms, in_lab(), edit rng)
+  expect shortest <= requester.first_due() - 1ms <= longest
+  expect requester.wake(1, 1s, in_lab(), edit rng) == next
+}
+
+test "a request to a zone that a member has left only restarts its wait" (seed: u8) {
+  var rng = random.new(seed), requester = missing_in_lab(edit rng)
+  requester.postpone(1, 1, each(campus, whole_group), 3, 1ms, in_lab(), edit rng)
+  wait = requester.first_due() - 1ms
+
+  requester.postpone(1, 1, each(lab, campus), 2, 50ms, in_lab(), edit rng)
+  expect requester.first_due() == 50ms + wait
+  expect requester.wake(1, 1s, in_lab(), edit rng) is some((_, depth)) and depth == whole_group
+}
+
+test "hearing a request doesn't shorten a wait, though the next zone's is shorter" (seed: u8) {
+  // The source is 1ms away, and nobody in the zone has been measured.
+  var distances = Distances(1, [0, 7])
+  distances.hear(0, peers.status_from(1ms, 0s), 0s)
+  var rng = random.new(seed), requester = Requester(2)
+  requester.learn_of(1, 0s, distances, edit rng)
+  wait = requester.first_due()
+  expect 200ms <= wait <= 400ms
+
+  requester.postpone(1, 1, whole_group, 2, 5ms, distances, edit rng)
+  expect requester.first_due() == 5ms + wait
+}
+
+test "duplicates widen their own zone's window, even if they made a member skip that zone" {
+  (asked, spreads) =
+    each((lab, [200, 200, 225]), (campus, [200, 225, 200]), (whole_group, [225, 200, 200]))
+  var rng = random.new(1), requester = missing_in_lab(edit rng)
+  for _ in 0..2 { requester.postpone(1, 1, asked, 2, 1ms, in_lab(), edit rng) }
+  requester.receive(1)
+
+  // A window adapts when its zone's next round begins.
+  requester.learn_of(2, 1h, in_lab(), edit rng)
+  for now in [2h, 3h] {
+    expect requester.wake(2, now, in_lab(), edit rng) is not none
+  }
+
+  expect requester.pacers.map(pacer => Int(pacer.spread)) == spreads
 }
