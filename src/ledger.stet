@@ -1,13 +1,15 @@
 // Adds up a run's events: who asked, who repaired, who recovered when, and what it all cost.
 import ./losses { Kind }
-import ./protocol/messages { NodeId, Packet, Time }
+import ./protocol/messages { NodeId, Packet, Time, Zone }
 import ./protocol/node { Reaction }
 import ./simulation { Event }
+import ./tree { source }
 
 // A request or a repair.
 pub data Utterance {
   kind: Kind,
   sender: NodeId,
+  zone: Zone,
   at: Time,
   is_duplicate: Bool = false,  // An earlier one like it was already on its way to the sender.
   mended: Int = 0,             // The receivers that got the packet from it.
@@ -18,6 +20,7 @@ pub data Recovery {
   noticed_at: Time,  // If nothing else revealed the loss, the repair itself did.
   recovered_at: Time,
   repairer: NodeId,
+  zone: Zone,  // The repair's.
 }
 
 // What followed the loss of one packet.
@@ -32,7 +35,8 @@ pub type Ledger {
   pub readonly published_at: Map<Packet, Time> = Map(),
   pub readonly histories: Map<Packet, History> = Map(),  // Only for packets that were asked for.
   pub readonly traffic: Map<Kind, Traffic>,
-  pub readonly repair_copies: Int = 0,  // One for each member that heard each repair.
+  pub readonly repair_copies: Int = 0,     // One for each member that heard each repair.
+  zone_crossings: Map<Zone, Int> = Map(),  // Only for declared zones.
   noticed_at: Map<(NodeId, Packet), Time> = Map(),
   serials: Map<(NodeId, Kind, Packet), List<Int>> = Map(),  // Each member's utterances.
 }
@@ -45,11 +49,20 @@ pub fn Ledger.record(edit self, event: Event) {
   kind = event.multicast.label.kind
   match event.what {
     :sent => @record_sent(event)
-    :forwarded(_) => @traffic[kind].crossings += 1
+    :forwarded(_) => {
+      @traffic[kind].crossings += 1
+      if event.multicast.zone != source { @zone_crossings.increment(event.multicast.zone) }
+    }
     :dropped(_) => @traffic[kind].drops += 1
     :heard => @record_heard(event)
     :reacted(reaction, _) => @record_reaction(event, reaction)
   }
+}
+
+// The link crossings of the requests and the repairs that were sent to a zone.
+pub fn Ledger.crossings_in(self, zone: Zone) -> Int {
+  if zone != source { return @zone_crossings.get(zone) else 0 }
+  @traffic[:request].crossings + @traffic[:repair].crossings - @zone_crossings.values().sum()
 }
 
 fn Ledger.record_sent(edit self, event: Event) {
@@ -62,7 +75,13 @@ fn Ledger.record_sent(edit self, event: Event) {
   }
 
   edit history = @histories.get_or_insert(packet, History {})
-  history.utterances[serial] = Utterance { kind, sender: event.site, at: event.at }
+  history.utterances[serial] = Utterance {
+    kind,
+    sender: event.site,
+    zone: event.multicast.zone,
+    at: event.at,
+  }
+
   @serials.get_or_insert((event.site, kind, packet), []).push(serial)
 }
 
@@ -91,6 +110,7 @@ fn Ledger.record_reaction(edit self, event: Event, reaction: Reaction) {
       noticed_at: @noticed_at.swap_remove(key) else event.at,
       recovered_at: event.at,
       repairer: event.multicast.sender,
+      zone: event.multicast.zone,
     })
   }
 }

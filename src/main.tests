@@ -155,3 +155,308 @@ test "--trace comes before the same report, and --details after it" with scenari
       == CommandResult { stdout: "{decisions}\n\n{summary}\n{details}\n" }
   })
 }
+
+const campus = """
+  source studio
+  router campus under studio 40ms
+  router lab under campus 5ms
+  receiver ann under lab 1ms
+  receiver bob under lab 2ms
+  receiver cat under campus 3ms
+  receiver far under studio 30ms
+  send 3 every 100ms from 3s
+
+  """
+
+test "a loss in a zone is mended there, and nothing is tried on the link above it" with scenarios {
+  input = campus + "zone lab\ndrop original 2 from lab to ann\ndrop request from lab to campus"
+  stdout = """
+      3000.000  studio sends original 1
+      3100.000  studio sends original 2
+      3145.000  lab loses studio's original 2 on the link to ann
+      3200.000  studio sends original 3
+      3246.000  ann hears studio's original 3: misses 2, and will ask at 3254.040
+      3254.040  ann sends request 2 in lab
+      3257.040  bob hears ann's request 2 in lab: will answer at 3261.245
+      3261.245  bob sends repair 2 in lab
+      3264.245  ann hears bob's repair 2 in lab: recovers it
+
+    Delivered 3 packets to 4 receivers, and finished at 3264.245 ms.
+
+    Packet  Asked  Repaired  Recovered  Unnoticed ms  Delay ms: min  median     max
+         2  ann    bob               1       100.000         18.245  18.245  18.245
+
+    Message   Sent  Duplicates  Link crossings  Drops
+    original     3           0              17      1
+    request      1           0               2      0
+    repair       1           0               2      0
+    status      16           0              95      0
+
+    Repairs that mended nobody: 0 of 1
+    Repair copies that reached a holder: 0 of 1
+
+    Zone    Requests  Repairs  Link crossings  Recovered  Delay ms: median     max
+    lab            1        1               4          1            18.245  18.245
+    studio         0        0               0          0
+
+    Packet  Message  Sender     At ms  Mended  Duplicate  Zone
+         2  request  ann     3254.040       -  no         lab
+         2  repair   bob     3261.245       1  no         lab
+
+    Packet  Receiver  Repairer  Unnoticed ms  Delay ms
+         2  ann       bob            100.000    18.245
+
+    """
+  with_tool(() => {
+    expect run_command("- --trace --details", input: input)
+      == CommandResult { stdout, stderr: "mend: line 11 dropped nothing\n" }
+  })
+}
+
+test "a loss above a zone is mended in the next one out" with scenarios {
+  input = campus + "zone lab\nzone campus\ndrop original 2 from campus to lab"
+  stdout = """
+      3000.000  studio sends original 1
+      3100.000  studio sends original 2
+      3140.000  campus loses studio's original 2 on the link to lab
+      3200.000  studio sends original 3
+      3246.000  ann hears studio's original 3: misses 2, and will ask at 3254.040
+      3247.000  bob hears studio's original 3: misses 2, and will ask at 3255.409
+      3254.040  ann sends request 2 in lab
+      3255.409  bob sends request 2 in lab
+      3257.040  bob hears ann's request 2 in lab: holds back, and will ask at 3308.179
+      3258.409  ann hears bob's request 2 in lab: holds back, and will ask at 3301.159
+      3301.159  ann sends request 2 in campus
+      3304.159  bob hears ann's request 2 in campus: holds back, and will ask at 3444.756
+      3310.159  cat hears ann's request 2 in campus: will answer at 3321.737
+      3321.737  cat sends repair 2 in campus
+      3330.737  ann hears cat's repair 2 in campus: recovers it
+      3331.737  bob hears cat's repair 2 in campus: recovers it
+
+    Delivered 3 packets to 4 receivers, and finished at 3331.737 ms.
+
+    Packet  Asked          Repaired  Recovered  Unnoticed ms  Delay ms: min  median     max
+         2  ann, bob, ann  cat               2       100.000         84.737  84.737  84.737
+
+    Message   Sent  Duplicates  Link crossings  Drops
+    original     3           0              15      1
+    request      3           1               8      0
+    repair       1           0               4      0
+    status      16           0              96      0
+
+    Repairs that mended nobody: 0 of 1
+    Repair copies that reached a holder: 0 of 2
+
+    Zone    Requests  Repairs  Link crossings  Recovered  Delay ms: median     max
+    lab            2        0               4          0
+    campus         1        1               8          2            84.737  84.737
+    studio         0        0               0          0
+
+    """
+  with_tool(() => {
+    expect run_command("- --trace", input: input) == CommandResult { stdout }
+  })
+}
+
+test "a loss above every zone is mended in the whole group" with scenarios {
+  input = campus + "zone campus\nzone lab\ndrop original 2 from studio to campus"
+  stdout = """
+      3000.000  studio sends original 1
+      3100.000  studio sends original 2
+      3100.000  studio loses studio's original 2 on the link to campus
+      3200.000  studio sends original 3
+      3243.000  cat hears studio's original 3: misses 2, and will ask at 3268.728
+      3246.000  ann hears studio's original 3: misses 2, and will ask at 3254.040
+      3247.000  bob hears studio's original 3: misses 2, and will ask at 3255.409
+      3254.040  ann sends request 2 in lab
+      3255.409  bob sends request 2 in lab
+      3257.040  bob hears ann's request 2 in lab: holds back, and will ask at 3308.179
+      3258.409  ann hears bob's request 2 in lab: holds back, and will ask at 3301.159
+      3268.728  cat sends request 2 in campus
+      3277.728  ann hears cat's request 2 in campus: holds back, and will ask at 3493.630
+      3278.728  bob hears cat's request 2 in campus: holds back, and will ask at 3419.325
+      3409.685  cat sends request 2
+      3418.685  ann hears cat's request 2: holds back, and will ask at 3639.819
+      3419.325  bob sends request 2
+      3419.685  bob hears cat's request 2: holds back, and will ask at 3672.869
+      3422.325  ann hears bob's request 2: holds back, and will ask at 3643.459
+      3429.325  cat hears bob's request 2: holds back, and will ask at 3661.767
+      3452.685  studio hears cat's request 2: will answer at 3518.064
+      3482.685  far hears cat's request 2: will answer at 3606.538
+      3518.064  studio sends repair 2
+      3548.064  far hears studio's repair 2: cancels its answer
+      3561.064  cat hears studio's repair 2: recovers it
+      3564.064  ann hears studio's repair 2: recovers it
+      3565.064  bob hears studio's repair 2: recovers it
+
+    Delivered 3 packets to 4 receivers, and finished at 3565.064 ms.
+
+    Packet  Asked                  Repaired  Recovered  Unnoticed ms  Delay ms: min   median      max
+         2  ann, bob, cat +2 more  studio            3       100.000        318.064  318.064  318.064
+
+    Message   Sent  Duplicates  Link crossings  Drops
+    original     3           0              13      1
+    request      5           2              20      0
+    repair       1           0               6      0
+    status      17           0             102      0
+
+    Repairs that mended nobody: 0 of 1
+    Repair copies that reached a holder: 1 of 4
+
+    Zone    Requests  Repairs  Link crossings  Recovered  Delay ms: median      max
+    campus         1        0               4          0
+    lab            2        0               4          0
+    studio         2        1              18          3           318.064  318.064
+
+    Packet  Message  Sender     At ms  Mended  Duplicate  Zone
+         2  request  ann     3254.040       -  no         lab
+         2  request  bob     3255.409       -  yes        lab
+         2  request  cat     3268.728       -  no         campus
+         2  request  cat     3409.685       -  no         studio
+         2  request  bob     3419.325       -  yes        studio
+         2  repair   studio  3518.064       3  no         studio
+
+    Packet  Receiver  Repairer  Unnoticed ms  Delay ms
+         2  cat       studio         100.000   318.064
+         2  ann       studio         100.000   318.064
+         2  bob       studio         100.000   318.064
+
+    """
+  with_tool(() => {
+    expect run_command("- --trace --details", input: input) == CommandResult { stdout }
+  })
+}
+
+test "a zone whose repair is lost isn't asked again" with scenarios {
+  input = campus + "zone lab\ndrop original 2 from lab to ann\ndrop repair from lab to ann times 2"
+  stdout = """
+      3000.000  studio sends original 1
+      3100.000  studio sends original 2
+      3145.000  lab loses studio's original 2 on the link to ann
+      3200.000  studio sends original 3
+      3246.000  ann hears studio's original 3: misses 2, and will ask at 3254.040
+      3254.040  ann sends request 2 in lab
+      3257.040  bob hears ann's request 2 in lab: will answer at 3261.245
+      3261.245  bob sends repair 2 in lab
+      3263.245  lab loses bob's repair 2 in lab on the link to ann
+      3423.206  ann sends request 2
+      3426.206  bob hears ann's request 2: will answer at 3432.077
+      3432.077  bob sends repair 2
+      3432.206  cat hears ann's request 2: will answer at 3443.784
+      3434.077  lab loses bob's repair 2 on the link to ann
+      3442.077  cat hears bob's repair 2: cancels its answer
+      3469.206  studio hears ann's request 2: will answer at 3539.146
+      3479.077  studio hears bob's repair 2: cancels its answer
+      3499.206  far hears ann's request 2: will answer at 3628.149
+      3509.077  far hears bob's repair 2: cancels its answer
+      3783.010  ann sends request 2
+      3786.010  bob hears ann's request 2: will answer at 3789.220
+      3789.220  bob sends repair 2
+      3792.010  cat hears ann's request 2: will answer at 3802.575
+      3792.220  ann hears bob's repair 2: recovers it
+      3799.220  cat hears bob's repair 2: cancels its answer
+      3829.010  studio hears ann's request 2: will answer at 3901.419
+      3836.220  studio hears bob's repair 2: cancels its answer
+      3859.010  far hears ann's request 2: will answer at 3997.405
+      3866.220  far hears bob's repair 2: cancels its answer
+
+    Delivered 3 packets to 4 receivers, and finished at 3866.220 ms.
+
+    Packet  Asked          Repaired       Recovered  Unnoticed ms  Delay ms: min   median      max
+         2  ann, ann, ann  bob, bob, bob          1       100.000        546.220  546.220  546.220
+
+    Message   Sent  Duplicates  Link crossings  Drops
+    original     3           0              17      1
+    request      3           0              14      0
+    repair       3           0              12      2
+    status      18           0             108      0
+
+    Repairs that mended nobody: 2 of 3
+    Repair copies that reached a holder: 6 of 7
+
+    Zone    Requests  Repairs  Link crossings  Recovered  Delay ms: median      max
+    lab            1        1               3          0
+    studio         2        2              23          1           546.220  546.220
+
+    """
+  with_tool(() => {
+    expect run_command("- --trace", input: input) == CommandResult { stdout }
+  })
+}
+
+test "a zone with nobody measured has a span of 100ms, and a receiver can be its top"
+    with scenarios {
+  input = """
+    source studio
+    receiver ann under studio 20ms
+    zone ann
+    receiver bob under ann 2ms
+    send 2 every 10ms from 0s
+    status every 1h
+    drop original 1 from ann to bob
+    """
+  stdout = """
+         0.000  studio sends original 1
+        10.000  studio sends original 2
+        20.000  ann loses studio's original 1 on the link to bob
+        32.000  bob hears studio's original 2: misses 1, and will ask at 322.526
+       322.526  bob sends request 1 in ann
+       324.526  ann hears bob's request 1 in ann: will answer at 506.268
+
+    Sent 2 packets to 2 receivers, and stopped unfinished at 450.000 ms.
+
+    Packet  Asked  Repaired  Recovered  Unnoticed ms  Delay ms: min  median  max
+         1  bob    -                 0
+
+    Packet 1 hasn't reached bob.
+
+    Message   Sent  Duplicates  Link crossings  Drops
+    original     2           0               3      1
+    request      1           0               1      0
+    repair       0           0               0      0
+    status       0           0               0      0
+
+    Zone    Requests  Repairs  Link crossings  Recovered  Delay ms: median  max
+    ann            1        0               1          0
+    studio         0        0               0          0
+
+    """
+  with_tool(() => {
+    expect run_command("- --trace --until 450ms", input: input)
+      == CommandResult { stdout, exit_code: 1 }
+  })
+}
+
+test "zones that nobody asks still have their rows" with scenarios {
+  input = campus + "zone lab"
+  stdout = """
+    Delivered 3 packets to 4 receivers, and finished at 3247.000 ms.
+
+    Nobody asked for a repair.
+
+    Message   Sent  Duplicates  Link crossings  Drops
+    original     3           0              18      0
+    request      0           0               0      0
+    repair       0           0               0      0
+    status      15           0              90      0
+
+    Zone    Requests  Repairs  Link crossings  Recovered  Delay ms: median  max
+    lab            0        0               0          0
+    studio         0        0               0          0
+
+    """
+  with_tool(() => {
+    expect run_command("-", input: input) == CommandResult { stdout }
+  })
+}
+
+test "a bad zone exits with 2" with scenarios {
+  (lines, message) = each(
+    ("zone far\nzone lab", "line 9: the zone 'far' covers fewer than two members"),
+    ("zone lab\nzone studio", "line 10: the source's zone is already the whole group"),
+  )
+  with_tool(() => {
+    expect run_command("-", input: campus + lines)
+      == CommandResult { exit_code: 2, stderr: "mend: {message}\n" }
+  })
+}

@@ -2,9 +2,9 @@
 import unicode { Align }
 import ./ledger { History, Ledger, Recovery }
 import ./losses { Kind }
-import ./protocol/messages { NodeId, Packet }
+import ./protocol/messages { NodeId, Packet, Zone }
 import ./simulation { Outcome }
-import ./tree { Tree }
+import ./tree { Tree, source }
 
 const names_in_summary = 3
 
@@ -18,7 +18,7 @@ pub fn milliseconds(time: Duration) -> Text {
 }
 
 pub fn Report.summary(self) -> Text {
-  sections = [@headline(), @losses(), @still_missing(), @traffic(), @redundancy()]
+  sections = [@headline(), @losses(), @still_missing(), @traffic(), @redundancy(), @zones()]
   sections.filter(section => not section.is_empty()).join("\n")
 }
 
@@ -30,17 +30,22 @@ pub fn Report.details(self) -> Text {
   var recoveries: List<List<Text>> = [
     ["Packet", "Receiver", "Repairer", "Unnoticed ms", "Delay ms"],
   ]
+  has_zones = not @tree.zones.is_empty()
+  if has_zones { utterances[0].push("Zone") }
+
   for packet in @ledger.histories.keys().sorted() {
     history = @ledger.histories[packet]
     for _, said in history.utterances {
-      utterances.push([
+      var row: List<Text> = [
         "{packet}",
         said.kind.name,
         @tree.name(said.sender),
         milliseconds(said.at),
         if said.kind is :repair { said.mended.with_commas() } else { "-" },
         if said.is_duplicate { "yes" } else { "no" },
-      ])
+      ]
+      if has_zones { row.push(@tree.name(said.zone)) }
+      utterances.push(row)
     }
 
     for recovery in history.recoveries {
@@ -90,8 +95,11 @@ fn Report.loss_row(self, packet: Packet) -> List<Text> {
 
   unnoticed = history.recoveries.map(one => @unnoticed_for(packet, one)).max() else return row
   delays = history.recoveries.map(delay).sorted()
-  median = (delays[(delays.size - 1) / 2] + delays[delays.size / 2]) / 2
-  row + [unnoticed, delays[0], median, delays[delays.size - 1]].map(milliseconds)
+  row + [unnoticed, delays[0], median(delays), delays[delays.size - 1]].map(milliseconds)
+}
+
+fn median(sorted: [Duration]) -> Duration {
+  (sorted[(sorted.size - 1) / 2] + sorted[sorted.size / 2]) / 2
 }
 
 // From when the original would have arrived, until the receiver knew of the packet.
@@ -163,3 +171,37 @@ fn Report.redundancy(self) -> Text {
 }
 
 fn share(part: Int, whole: Int) -> Text { "{part.with_commas()} of {whole.with_commas()}" }
+
+// What was sent to one zone, and the delay of each recovery that its repairs made.
+type ZoneTotals { requests: Int = 0, repairs: Int = 0, delays: List<Duration> = [] }
+
+fn Report.zones(self) -> Text {
+  if @tree.zones.is_empty() { return "" }
+
+  var totals = Map.of(@tree.zones.keys() + [source], zone => (zone, ZoneTotals {}))
+  for _, history in @ledger.histories {
+    for _, said in history.utterances {
+      edit total = totals[said.zone]
+      if said.kind is :request { total.requests += 1 } else { total.repairs += 1 }
+    }
+
+    for recovery in history.recoveries { totals[recovery.zone].delays.push(delay(recovery)) }
+  }
+
+  var rows: List<List<Text>> = [
+    ["Zone", "Requests", "Repairs", "Link crossings", "Recovered", "Delay ms: median", "max"],
+  ]
+  for zone, total in totals { rows.push(@zone_row(zone, total)) }
+  unicode.format_table(rows, [:left, :right, :right, :right, :right, :right, :right])
+}
+
+fn Report.zone_row(self, zone: Zone, total: ZoneTotals) -> List<Text> {
+  var row: List<Text> = [@tree.name(zone)]
+  for count in [total.requests, total.repairs, @ledger.crossings_in(zone), total.delays.size] {
+    row.push(count.with_commas())
+  }
+
+  delays = total.delays.sorted()
+  longest = delays.last() else return row
+  row + [median(delays), longest].map(milliseconds)
+}
