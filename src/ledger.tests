@@ -1,4 +1,4 @@
-import ./samples { events_of, random_scenario }
+import ./samples { each_scenario, events_of }
 import ./scenario
 
 fn ledger_of(events: [Event]) -> Ledger {
@@ -39,7 +39,7 @@ test "of two requests that cross, only the later is a duplicate" {
 }
 
 test "the ledger agrees with a plain search of the events" (seed: u32) {
-  plan = random_scenario(seed)
+  plan = each_scenario(seed)
   all_events = events_of(plan, seed)
   ledger = ledger_of(all_events)
   events = all_events.filter(event => event.multicast.label.kind != :status)

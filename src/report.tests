@@ -1,5 +1,5 @@
 import ./retelling { Retelling, words_of }
-import ./samples { random_scenario }
+import ./samples { each_scenario }
 import ./simulation { Event }
 
 // The words of each line that's about a packet.
@@ -11,7 +11,7 @@ fn rows_for(table_text: Str, packet: Int) -> List<List<Text>> {
 fn microseconds(cell: Str) -> Int { cell.replace(".", "").to_int() else panic("that's a time") }
 
 test "each row of the summary adds up that packet's details, wherever the run stops" (seed: u32) {
-  plan = random_scenario(seed)
+  plan = each_scenario(seed)
   var records = Ledger()
   outcome = simulation.run(plan, seed, each(2500ms, 1h), event => records.record(event))
   findings = Report { tree: plan.tree, ledger: records, outcome }
@@ -32,7 +32,7 @@ test "each row of the summary adds up that packet's details, wherever the run st
 }
 
 test "every word of the report agrees with a plain retelling, wherever the run stops" (seed: u32) {
-  plan = random_scenario(seed)
+  plan = each_scenario(seed)
   var records = Ledger(), events = List<Event>()
   outcome = simulation.run(plan, seed, each(1s, 2500ms, 1h), event => {
     records.record(event)

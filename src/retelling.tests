@@ -90,11 +90,13 @@ pub fn Retelling.summary(self, is_complete: Bool, ended_at: Time) -> List<Text> 
     }
   }
 
-  lines + @traffic() + @redundancy()
+  lines + @traffic() + @redundancy() + @zones()
 }
 
 pub fn Retelling.details(self) -> List<Text> {
   var said: List<Text> = ["Packet Message Sender At ms Mended Duplicate"]
+  has_zones = @plan.tree.zones.size > 0
+  if has_zones { said[0] += " Zone" }
   var recovered: List<Text> = ["Packet Receiver Repairer Unnoticed ms Delay ms"]
   for packet in 1..=@plan.packet_count {
     for event in @utterances(packet) {
@@ -102,6 +104,7 @@ pub fn Retelling.details(self) -> List<Text> {
       mended = if kind is :repair { "{@mended_by(event)}" } else { "-" }
       duplicate = if @duplicates.has(event.multicast.serial) { "yes" } else { "no" }
       said.push("{packet} {kind.name} {@names([event.site])} {ms(event.at)} {mended} {duplicate}")
+      if has_zones { said[said.size - 1] += " {@names([event.multicast.zone])}" }
     }
 
     for one in @recoveries(packet) {
@@ -124,11 +127,15 @@ fn Retelling.loss_row(self, packet: Int) -> Text {
   row += " {recoveries.size}"
   unnoticed = recoveries.map(one => @unnoticed(packet, one)).max() else return row
   delays = recoveries.map(one => one.delay()).sorted()
+  "{row} {ms(unnoticed)} {ms(delays[0])} {median_and_max(delays)}"
+}
+
+fn median_and_max(delays: [Duration]) -> Text {
   var middle = copy delays
   while middle.size > 2 { middle = copy middle[1..middle.size - 1] }
 
   median = middle.sum(delay => delay.micros()) / middle.size * 1us
-  "{row} {ms(unnoticed)} {ms(delays[0])} {ms(median)} {ms(delays[delays.size - 1])}"
+  "{ms(median)} {ms(delays[delays.size - 1])}"
 }
 
 fn Retelling.traffic(self) -> List<Text> {
@@ -155,6 +162,29 @@ fn Retelling.redundancy(self) -> List<Text> {
     "Repairs that mended nobody: {idle} of {repairs.size}",
     "Repair copies that reached a holder: {copies - useful} of {copies}",
   ]
+}
+
+fn Retelling.zones(self) -> List<Text> {
+  if @plan.tree.zones.size == 0 { return [] }
+
+  var lines: List<Text> = ["Zone Requests Repairs Link crossings Recovered Delay ms: median max"]
+  for zone in @plan.tree.zones.keys() + [0] {
+    here = @events.filter(
+      event => event.multicast.zone == zone and event.multicast.label.kind is :request | :repair
+    )
+    var row = @names([zone])
+    for kind in [Kind.request, Kind.repair] {
+      row += " {here.count(event => event.what is :sent and event.multicast.label.kind == kind)}"
+    }
+
+    delays = @arrivals
+      .filter(one => one.event.what is :heard and here.has(one.event))
+      .map(one => one.delay())
+    row += " {here.count(event => event.what is :forwarded(_))} {delays.size}"
+    lines.push(if delays.is_empty() { row } else { "{row} {median_and_max(delays.sorted())}" })
+  }
+
+  lines
 }
 
 fn Retelling.sent_of(self, kind: Kind) -> List<Event> {

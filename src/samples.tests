@@ -1,7 +1,7 @@
 // Generated scenarios, and a way to record a run, for the tests of several modules.
 import random
 import ./losses { Kind }
-import ./protocol/messages { NodeId }
+import ./protocol/messages { NodeId, Zone }
 import ./scenario { Scenario }
 import ./simulation { Event }
 
@@ -32,6 +32,35 @@ pub fn random_scenario(seed: Int) -> Scenario {
   }
 
   scenario.parse(text)
+}
+
+// The same, with about half of the zones that it could have, declared in any order.
+pub fn zoned_scenario(seed: Int) -> Scenario {
+  var plan = random_scenario(seed), rng = random.stream(seed, 1)
+  var tops = List.filled_by(plan.tree.sites.size - 1, index => index + 1)
+  rng.shuffle(edit tops)
+  for top in tops {
+    if members_of(plan, top).size >= 2 and (plan.tree.zones.is_empty() or rng.chance(0.5)) {
+      plan.tree.add_zone(top)
+    }
+  }
+
+  plan
+}
+
+// A test that calls this runs twice, without zones and with them.
+pub fn each_scenario(seed: Int) -> Scenario {
+  if each(false, true) { zoned_scenario(seed) } else { random_scenario(seed) }
+}
+
+// A site is in a zone if its way to the source passes the zone's top.
+pub fn is_in(plan: Scenario, site: NodeId, zone: Zone) -> Bool {
+  path_delay(plan, site, 0) == path_delay(plan, site, zone) + path_delay(plan, zone, 0)
+}
+
+pub fn members_of(plan: Scenario, zone: Zone) -> List<Int> {
+  ids = List.filled_by(plan.tree.sites.size, id => id)
+  ids.filter(id => plan.tree.sites[id].role is :member and is_in(plan, id, zone))
 }
 
 // The events of a run, which has to finish.

@@ -1,5 +1,7 @@
 import ./losses { Kind, Rule }
-import ./samples { events_of, path_delay, random_scenario }
+import ./samples {
+  each_scenario, events_of, is_in, members_of, path_delay, random_scenario, zoned_scenario,
+}
 
 fn senders(plan: Scenario, events: [Event], kind: Kind) -> List<Text> {
   sent = events.filter(event => event.what is :sent and event.multicast.label.kind == kind)
@@ -35,7 +37,7 @@ test "a loss in a zone is mended there, and a line on the link above it drops no
 }
 
 test "with no losses, nobody asks" (seed: u16) {
-  plan = Scenario { ..random_scenario(seed), rules: [] }
+  plan = Scenario { ..each_scenario(seed), rules: [] }
   expect senders(plan, events_of(plan, seed), :request) == []
 }
 
@@ -55,19 +57,24 @@ test "a lost final packet is noticed from a neighbor's status, with the source's
 }
 
 test "members measure their true distances from one another" (seed: u16) {
-  plan = Scenario { ..random_scenario(seed), rules: [], start: 6s }
+  plan = Scenario { ..each_scenario(seed), rules: [], start: 6s }
   nodes = run(plan, seed, 1h, _ => {}).nodes
   for a, entry in nodes {
     member = entry else continue
     for b, other in nodes {
       if a != b and other is not none { expect member.distances.to(b) == path_delay(plan, a, b) }
     }
+
+    for depth, zone in member.distances.zones {
+      farthest = members_of(plan, zone).map(b => path_delay(plan, a, b)).max()
+      if farthest != 0s { expect member.distances.farthest(depth) == farthest }
+    }
   }
 }
 
 // This judges each member by what it heard and sent alone, and takes no Node's word for anything.
 test "whatever is lost, everyone gets everything, and nobody speaks out of turn" (seed: u32) {
-  plan = random_scenario(seed)
+  plan = each_scenario(seed)
   var sent_at = List<Time>(), copies = Set<(NodeId, Int)>()
   var held = Set<(NodeId, Int)>(), may_answer = Set<(NodeId, Int)>()
   for event in events_of(plan, seed) {
@@ -94,6 +101,51 @@ test "whatever is lost, everyone gets everything, and nobody speaks out of turn"
   }
 
   expect held.size == plan.tree.sites.count(site => site.role is :member) * plan.packet_count
+}
+
+test "nothing happens to a message outside its zone, or on a link that leaves it" (seed: u32) {
+  plan = zoned_scenario(seed)
+  for event in events_of(plan, seed) {
+    zone = event.multicast.zone
+    expect zone == source
+      or (plan.tree.zones.has(zone) and event.multicast.label.kind is not :status)
+    expect is_in(plan, event.site, zone)
+    if event.what is :forwarded(to) | :dropped(to) { expect is_in(plan, to, zone) }
+  }
+}
+
+test "a member asks the smallest of its zones that's outside all that were asked" (seed: u32) {
+  plan = zoned_scenario(seed)
+  var asked = Map<(NodeId, Packet?), List<Zone>>()
+  for event in events_of(plan, seed) {
+    if event.multicast.label.kind is not :request or event.what is not :sent | :heard { continue }
+
+    edit met = asked.get_or_insert((event.site, event.multicast.label.packet), [])
+    if event.what is :sent {
+      untried = plan.tree.zones.keys().filter(
+        zone => is_in(plan, event.site, zone) and not met.any(tried => is_in(plan, zone, tried))
+      )
+      smallest = untried.max_by(zone => path_delay(plan, source, zone))
+      expect event.multicast.zone == (smallest else source)
+    }
+
+    met.push(event.multicast.zone)
+  }
+}
+
+test "a repair goes to the zone of the request that started its timer" (seed: u32) {
+  var offered = Map<(NodeId, Packet?), Zone>()
+  for event in events_of(zoned_scenario(seed), seed) {
+    Multicast { label, zone, .. } = event.multicast
+    if event.what is :reacted(Reaction { step: :offered, .. }, _) {
+      expect label.kind is :request
+      offered[(event.site, label.packet)] = zone
+    }
+
+    if event.what is :sent and label.kind is :repair {
+      expect offered.swap_remove((event.site, label.packet)) == zone
+    }
+  }
 }
 
 // How many messages of a kind were sent for the packets from first to last.
@@ -123,6 +175,46 @@ test "duplicates die down as the timers adapt" {
   expect count_sent(events, kind, 42, 80) <= 2 * 20
 }
 
+const campus = """
+  source s
+  router campus under s 20ms
+  receivers 20 hall under campus 5ms
+  router lab under campus 2ms
+  receivers 20 desk under lab 2ms
+  router town under s 20ms
+  receivers 20 home under town 5ms
+  zone campus
+  zone lab
+  status every 40s
+  send 121 every 1s
+
+  """
+
+// A loss of one member's draws duplicate repairs, and a shared one draws duplicate requests.
+test "duplicates die down in every zone" {
+  (link, kind, name) = each(
+    ("lab to desk1", Kind.repair, "lab"),
+    ("campus to hall1", Kind.repair, "campus"),
+    ("town to home1", Kind.repair, "s"),
+    ("campus to lab", Kind.request, "lab"),
+    ("campus to lab", Kind.request, "campus"),
+    ("s to campus", Kind.request, "campus"),
+    ("s to campus", Kind.request, "s"),
+  )
+  var text = "{campus}"
+  for packet in 2..=120 by 2 { text += "drop original {packet} from {link}\n" }
+
+  plan = scenario.parse(text)
+  zone = plan.tree.find(name) else panic("it's declared")
+  var sent = List<Event>()
+  outcome = run(plan, each(1..=2), 1h, event => {
+    if event.what is :sent and event.multicast.zone == zone { sent.push(event) }
+  })
+
+  expect outcome.is_complete and count_sent(sent, kind, 2, 2) >= 5
+  expect count_sent(sent, kind, 82, 120) <= 2 * 20
+}
+
 test "retries after losses don't widen the windows of a far member that hears them" {
   var text = """
     source s
@@ -142,10 +234,12 @@ test "retries after losses don't widen the windows of a far member that hears th
   expect far.requester.pacers[0].spread <= 200 and far.repairer.pacers[0].spread <= 100
 }
 
-// How many messages of a kind a member heard whose senders knew nothing of one that it had met.
-// A sender that had sent or heard them all was trying again, however soon.
-fn crossings_heard(events: [Event], member: NodeId, kind: Kind) -> Int {
-  met = events.filter(event => event.what is :sent | :heard and event.multicast.label.kind == kind)
+// How many messages of a kind to a zone a member heard whose senders knew nothing of one that it
+// had met. A sender that had sent or heard them all was trying again, however soon.
+fn crossings_heard(events: [Event], member: NodeId, kind: Kind, zone: Zone) -> Int {
+  alike =
+    events.filter(event => event.multicast.label.kind == kind and event.multicast.zone == zone)
+  met = alike.filter(event => event.what is :sent | :heard)
   var crossings = 0
   for _, about in met.group_by(event => event.multicast.label) {
     var known = Map<NodeId, Set<Int>>(), known_to_sender = Map<Int, Set<Int>>()
@@ -162,16 +256,18 @@ fn crossings_heard(events: [Event], member: NodeId, kind: Kind) -> Int {
 }
 
 test "a window only widens for messages that really crossed, by an eighth for each" (seed: u32) {
-  plan = random_scenario(seed)
+  plan = each_scenario(seed)
   var events = List<Event>()
   outcome = run(plan, seed, 1h, event => events.push(event))
   for id, entry in outcome.nodes {
     member = entry else continue
-    for (kind, at_first, spread) in [
-      (Kind.request, 200.0, member.requester.pacers[0].spread),
-      (Kind.repair, 100.0, member.repairer.pacers[0].spread),
-    ] {
-      expect F64(spread) <= at_first * (9.0 / 8.0).powi(crossings_heard(events, id, kind))
+    for depth, zone in member.distances.zones {
+      for (kind, at_first, spread) in [
+        (Kind.request, 200.0, member.requester.pacers[depth].spread),
+        (Kind.repair, 100.0, member.repairer.pacers[depth].spread),
+      ] {
+        expect F64(spread) <= at_first * (9.0 / 8.0).powi(crossings_heard(events, id, kind, zone))
+      }
     }
   }
 }
@@ -200,7 +296,7 @@ test "a run waits for a far holder that missed the repair, though everyone has t
 }
 
 test "a run ends when its last packet, request or repair has gone as far as it can" (seed: u32) {
-  plan = random_scenario(seed)
+  plan = each_scenario(seed)
   var last_at = 0s
   outcome = run(plan, seed, 1h, event => {
     if event.multicast.label.kind is :status { return }
@@ -221,7 +317,7 @@ test "a run ends when its last packet, request or repair has gone as far as it c
 
 test "every timer goes off at the time that was last announced for it" (seed: u32) {
   var announced = Map<(NodeId, Packet), Time>()
-  for event in events_of(random_scenario(seed), seed) {
+  for event in events_of(each_scenario(seed), seed) {
     if event.what is :reacted(reaction, due) {
       key = (event.site, reaction.packet)
       if announced.swap_remove(key) is some(at) { expect at >= event.at }
@@ -240,7 +336,7 @@ test "every timer goes off at the time that was last announced for it" (seed: u3
 }
 
 test "packets and statuses are sent on time" (seed: u32) {
-  plan = random_scenario(seed)
+  plan = each_scenario(seed)
   events = events_of(plan, seed)
   sent = events.filter(event => event.what is :sent)
   originals = sent.filter(event => event.multicast.label.kind is :original)
@@ -267,7 +363,7 @@ test "packets and statuses are sent on time" (seed: u32) {
 }
 
 test "stopping a run changes nothing before that, and includes that very moment" (seed: u32) {
-  plan = random_scenario(seed)
+  plan = each_scenario(seed)
   whole = events_of(plan, seed)
   ended_at = run(plan, seed, 1h, _ => {}).ended_at
   until = each(0s, whole[whole.size / 2].at, max(ended_at - 1us, 0s), ended_at)
@@ -303,7 +399,7 @@ fn would_drop(rule: Rule, dropped: [Label], event: Event, to: NodeId) -> Bool {
 }
 
 test "a link loses just what the script says, and the idle lines are the others" (seed: u32) {
-  plan = random_scenario(seed)
+  plan = each_scenario(seed)
   positions = List.filled_by(plan.rules.size, at => at)
   var dropped = List.filled(plan.rules.size, List<Label>())
   outcome = run(plan, seed, 1h, event => {
@@ -317,21 +413,19 @@ test "a link loses just what the script says, and the idle lines are the others"
   expect outcome.idle_lines == idle.map(at => plan.rules[at].line_number)
 }
 
-test "a message that isn't dropped reaches every site, and every member hears it" (seed: u32) {
-  plan = random_scenario(seed)
+test "a message that isn't dropped reaches all of its zone, and every member there hears it" (
+  seed: u32,
+) {
+  plan = each_scenario(seed)
   events = events_of(plan, seed).filter(event => event.multicast.label.kind is not :status)
   for _, journey in events.group_by(event => event.multicast.serial) {
-    sender = journey[0].site
+    (sender, zone) = (journey[0].site, journey[0].multicast.zone)
+    expect zone == source or journey[0].multicast.label.kind is not :original
     reached = journey.filter_map(event => if event.what is :forwarded(to) { to } else { none })
     for id, site in plan.tree.sites {
       here = journey.filter(event => event.site == id)
-      onward = if id == sender {
-        site.links.size
-      } else if reached.has(id) {
-        site.links.size - 1
-      } else {
-        0
-      }
+      inside = site.links.count(link => is_in(plan, link.to, zone))
+      onward = if id == sender { inside } else if reached.has(id) { inside - 1 } else { 0 }
 
       expect here.count(event => event.what is :forwarded(_) | :dropped(_)) == onward
       expect here.any(event => event.what is :heard) == (site.role is :member and reached.has(id))
