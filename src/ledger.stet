@@ -34,26 +34,26 @@ pub data Traffic { sent: Int = 0, duplicates: Int = 0, crossings: Int = 0, drops
 pub type Ledger {
   pub readonly published_at: Map<Packet, Time> = Map(),
   pub readonly histories: Map<Packet, History> = Map(),  // Only for packets that were asked for.
-  pub readonly traffic: Map<Kind, Traffic>,
-  pub readonly repair_copies: Int = 0,     // One for each member that heard each repair.
+  pub readonly repair_copies: Int = 0,  // One for each member that heard each repair.
+  by_kind: List<Traffic>,  // Nearly every event counts here, so a Map would be slow.
   zone_crossings: Map<Zone, Int> = Map(),  // Only for declared zones.
   noticed_at: Map<(NodeId, Packet), Time> = Map(),
   serials: Map<(NodeId, Kind, Packet), List<Int>> = Map(),  // Each member's utterances.
 }
 
-pub fn Ledger.new() -> Ledger {
-  Ledger { traffic: Map.of(Kind.all, kind => (kind, Traffic {})) }
-}
+pub fn Ledger.new() -> Ledger { Ledger { by_kind: List.filled(Kind.all.size, Traffic {}) } }
+
+pub fn Ledger.traffic(self, kind: Kind) -> Traffic { @by_kind[Int(kind)] }
 
 pub fn Ledger.record(edit self, event: Event) {
   kind = event.multicast.label.kind
   match event.what {
     :sent => @record_sent(event)
     :forwarded(_) => {
-      @traffic[kind].crossings += 1
+      @by_kind[Int(kind)].crossings += 1
       if event.multicast.zone != source { @zone_crossings.increment(event.multicast.zone) }
     }
-    :dropped(_) => @traffic[kind].drops += 1
+    :dropped(_) => @by_kind[Int(kind)].drops += 1
     :heard => @record_heard(event)
     :reacted(reaction, _) => @record_reaction(event, reaction)
   }
@@ -62,19 +62,19 @@ pub fn Ledger.record(edit self, event: Event) {
 // The link crossings of the requests and the repairs that were sent to a zone.
 pub fn Ledger.crossings_in(self, zone: Zone) -> Int {
   if zone != source { return @zone_crossings.get(zone) else 0 }
-  @traffic[:request].crossings + @traffic[:repair].crossings - @zone_crossings.values().sum()
+  @traffic(:request).crossings + @traffic(:repair).crossings - @zone_crossings.values().sum()
 }
 
 fn Ledger.record_sent(edit self, event: Event) {
   (kind, serial) = (event.multicast.label.kind, event.multicast.serial)
-  @traffic[kind].sent += 1
+  @by_kind[Int(kind)].sent += 1
   packet = event.multicast.label.packet else return
   if kind is :original {
     @published_at[packet] = event.at
     return
   }
 
-  edit history = @histories.get_or_insert(packet, History {})
+  edit history = @histories.get_or_insert_by(packet, () => History {})
   history.utterances[serial] = Utterance {
     kind,
     sender: event.site,
@@ -94,7 +94,7 @@ fn Ledger.record_heard(edit self, event: Event) {
   for serial in reverse own_serials {
     if serial < event.multicast.serial { break }
     edit own = @histories[packet].utterances[serial]
-    if not own.is_duplicate { @traffic[kind].duplicates += 1 }
+    if not own.is_duplicate { @by_kind[Int(kind)].duplicates += 1 }
     own.is_duplicate = true
   }
 }

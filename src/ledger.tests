@@ -17,9 +17,9 @@ test "a retry after a lost repair isn't a duplicate" {
     drop original 1 from s to a
     drop repair from s to a
     """)
-  expect ledger.traffic[:original] == Traffic { sent: 2, crossings: 1, drops: 1 }
-  expect ledger.traffic[:request] == Traffic { sent: 2, crossings: 2 }
-  expect ledger.traffic[:repair] == Traffic { sent: 2, crossings: 1, drops: 1 }
+  expect ledger.traffic(:original) == Traffic { sent: 2, crossings: 1, drops: 1 }
+  expect ledger.traffic(:request) == Traffic { sent: 2, crossings: 2 }
+  expect ledger.traffic(:repair) == Traffic { sent: 2, crossings: 1, drops: 1 }
   expect ledger.histories[1].utterances.values().map(said => said.mended) == [0, 0, 0, 1]
   expect ledger.histories[1].recoveries.map(recovery => recovery.noticed_at) == [3011ms]
 }
@@ -54,7 +54,7 @@ test "the ledger agrees with a plain search of the events" (seed: u32) {
         and (events.find(other) else panic("listed")) > (events.find(own) else panic("listed"))
     }))
 
-    expect ledger.traffic[kind].sent == sent.size and ledger.traffic[kind].duplicates == duplicates
+    expect ledger.traffic(kind).sent == sent.size and ledger.traffic(kind).duplicates == duplicates
   }
 
   // A receiver recovers a packet if it missed the original, from the first repair that it hears.

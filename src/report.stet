@@ -142,7 +142,8 @@ fn Report.still_missing(self) -> Text {
 
 fn Report.traffic(self) -> Text {
   var rows: List<List<Text>> = [["Message", "Sent", "Duplicates", "Link crossings", "Drops"]]
-  for kind, totals in @ledger.traffic {
+  for kind in Kind.all {
+    totals = @ledger.traffic(kind)
     var row: List<Text> = ["{kind.name}"]
     for count in [totals.sent, totals.duplicates, totals.crossings, totals.drops] {
       row.push(count.with_commas())
@@ -155,7 +156,7 @@ fn Report.traffic(self) -> Text {
 }
 
 fn Report.redundancy(self) -> Text {
-  repairs = @ledger.traffic[:repair].sent
+  repairs = @ledger.traffic(:repair).sent
   if repairs == 0 { return "" }
 
   var wasted_repairs = 0, wasted_copies = @ledger.repair_copies

@@ -1,6 +1,9 @@
+import codec
+import sha256
 import ./retelling { Retelling, words_of }
 import ./samples { each_scenario }
 import ./simulation { Event }
+import ./timeline
 
 // The words of each line that's about a packet.
 fn rows_for(table_text: Str, packet: Int) -> List<List<Text>> {
@@ -43,4 +46,23 @@ test "every word of the report agrees with a plain retelling, wherever the run s
   plain = Retelling(plan, events)
   expect words_of(findings.summary()) == plain.summary(outcome.is_complete, outcome.ended_at)
   expect words_of(findings.details()) == plain.details()
+}
+
+// The digest is from the program as it was before there were zones.
+test "scenarios without zones print exactly what they always have" {
+  var printed = ""
+  for seed in 1..=100 {
+    plan = samples.random_scenario(seed)
+    var records = Ledger()
+    outcome = simulation.run(plan, seed, 1h, event => {
+      records.record(event)
+      if timeline.line(event, plan.tree) is some(line) { printed += "{line}\n" }
+    })
+
+    findings = Report { tree: plan.tree, ledger: records, outcome }
+    printed += "{findings.summary()}{findings.details()}{outcome.idle_lines}"
+  }
+
+  expect codec.hex(sha256.sha256(printed))
+    == "3a400af7f864c41f51b7ba7e357a3b66186feae9822476410db31060d0d0a3b9"
 }
