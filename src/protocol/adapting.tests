@@ -1,4 +1,4 @@
-// A plain version of how a member's two windows adapt, written from README.md and NOTES.md. It sees
+// A plain version of how a member's windows adapt, written from README.md and NOTES.md. It sees
 // only what the member hears and says, and shares no code with it.
 import ./messages { Attempt, Packet, Time }
 
@@ -11,7 +11,7 @@ pub type PlainWindow { pub readonly spread: Int, round: Round? = none, history: 
 
 pub fn PlainWindow.new(spread: Int) -> PlainWindow { PlainWindow { spread } }
 
-// The member has begun a first wait for the packet, which goes by `distance`.
+// The member has joined this zone's round for the packet, whose waits go by `distance`.
 pub fn PlainWindow.begin(
   edit self,
   packet: Packet,
@@ -60,7 +60,7 @@ pub fn PlainWindow.next_attempt(self, packet: Packet) -> Int {
   (earlier.max() else 0) + 1
 }
 
-// The packet has arrived, so a round in which nobody asked is forgotten.
+// The member has left the round, which is forgotten if nobody spoke in it.
 pub fn PlainWindow.end(edit self, packet: Packet) {
   if @round is some(round) and round.packet == packet and round.said.is_empty() { @round = none }
 }

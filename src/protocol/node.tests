@@ -60,49 +60,93 @@ test "a duplicate request widens the window, even if the repair overtook it" (is
 }
 
 // Member 1 hears from members 0, 2 and 3. Times and distances are round numbers, so that ties
-// occur.
-test "both windows adapt as a plain version's do, whatever is heard and sent" (seed: u32) {
-  var rng = random.new(seed), node = Node(1, [0], random.new(seed))
-  var requests = PlainWindow(200), repairs = PlainWindow(100)
-  var now = 0s, distances = [100ms; 4], longest: Duration? = none
+// occur. If there are zones, member 2 shares both of them, and member 3 the outer one.
+test "each zone's windows adapt as a plain version's do, whatever is heard and sent" (seed: u32) {
+  zones: List<Size> = if each(false, true) { [0, 10, 11] } else { [0] }
+  smallest = zones.size - 1
+  var rng = random.new(seed), zone_rng = random.stream(seed, 1)
+  var node = Node(1, zones, random.new(seed))
+  var requests = List.filled(zones.size, PlainWindow(200))
+  var repairs = List.filled(zones.size, PlainWindow(100))
+  var now = 0s, distances = [100ms; 4], longest = List<Duration?>.filled(zones.size, none)
+
+  // The zone of each packet's timer.
+  var depths = Map<Packet, Int>()
   for _ in 0..600 {
     now += [0ms, 0ms, 10ms, 10ms, 20ms, 40ms, 200ms][rng.below(7)]
     for known in 1..=node.highest() {
       sent = node.wake(known, now) else continue
-      :request(_, attempt, _) | :repair(_, attempt, _) =
+      :request(_, attempt, zone) | :repair(_, attempt, zone) =
         sent else panic("a timer sends one of those")
-      edit window = if sent is :request(_, _, _) { requests } else { repairs }
-      expect attempt == window.next_attempt(known)
+      depth = depths[known]
+      edit window = if sent is :request(_, _, _) { requests[depth] } else { repairs[depth] }
+      expect zone == zones[depth] and attempt == window.next_attempt(known)
       window.note(known, attempt, now, none)
+      if sent is :request(_, _, _) and depth > 0 {
+        depths[known] = join(edit requests, depth - 1, known, now, distances[0], longest)
+      }
     }
 
     sender = [0, 2, 3][rng.below(3)]
+    shared = min([1, 0, 3, 2][sender], zones.size)
+    depth = zone_rng.below(shared)
     packet = max(node.highest() - 2, 1) + [0, 1, 1, 2, 2, 2, 2, 2, 3, 4][rng.below(10)]
     attempt = rng.between(1, 3)
     message: Message = match rng.below(9) {
       0 => :original(packet)
-      1..=3 => :repair(packet, attempt, 0)
-      4..=7 => :request(packet, attempt, 0)
+      1..=3 => :repair(packet, attempt, zones[depth])
+      4..=7 => :request(packet, attempt, zones[depth])
       else => {
         distances[sender] = [5ms, 10ms, 20ms, 100ms][rng.below(4)]
-        longest = max(longest else 0s, distances[sender])
-        :status(status_from(distances[sender], now, packet))
+        for at in 0..shared { longest[at] = max(longest[at] else 0s, distances[sender]) }
+        :status(status_from(distances[sender], now, packet, copy zones[..shared]))
       }
     }
 
-    farthest = longest else 100ms
+    var has_canceled = false
     for reaction in node.hear(sender, message, now) {
       match reaction.step {
-        :noticed => requests.begin(reaction.packet, now, distances[0], farthest)
-        :received => requests.end(reaction.packet)
-        :offered => repairs.begin(reaction.packet, now, distances[sender], farthest)
-        :postponed | :canceled => {}
+        :noticed => {
+          missed = reaction.packet
+          depths[missed] = join(edit requests, smallest, missed, now, distances[0], longest)
+        }
+        :received => for edit window in requests { window.end(reaction.packet) }
+        :offered => {
+          repairs[depth].begin(packet, now, distances[sender], longest[depth] else 100ms)
+          depths[packet] = depth
+        }
+        :postponed => if depth < depths[packet] {
+          requests[depths[packet]].end(packet)
+          depths[packet] = join(edit requests, depth, packet, now, distances[0], longest)
+        }
+        :canceled => has_canceled = true
       }
     }
 
-    if message is :request(_, _, _) { requests.note(packet, attempt, now, distances[sender]) }
-    if message is :repair(_, _, _) { repairs.note(packet, attempt, now, distances[sender]) }
-    expect node.requester.pacers[0].spread == requests.spread
-    expect node.repairer.pacers[0].spread == repairs.spread
+    if message is :request(_, _, _) {
+      requests[depth].note(packet, attempt, now, distances[sender])
+      if not node.holds(packet) and depths[packet] == depth and depth > 0 {
+        depths[packet] = join(edit requests, depth - 1, packet, now, distances[0], longest)
+      }
+    }
+
+    if message is :repair(_, _, _) { repairs[depth].note(packet, attempt, now, distances[sender]) }
+    if has_canceled { repairs[depths[packet]].end(packet) }
+    expect node.requester.pacers.map(pacer => Int(pacer.spread)) == requests.map(one => one.spread)
+    expect node.repairer.pacers.map(pacer => Int(pacer.spread)) == repairs.map(one => one.spread)
   }
+}
+
+// Begins a zone's round of requests, and returns its depth.
+fn join(
+  edit windows: List<PlainWindow>,
+  depth: Int,
+  packet: Packet,
+  now: Time,
+  to_source: Duration,
+  longest: [Duration?],
+) -> Int {
+  farthest = longest[depth] else 100ms
+  windows[depth].begin(packet, now, if depth == 0 { to_source } else { farthest }, farthest)
+  depth
 }
