@@ -6,7 +6,7 @@ import ./losses { Label, Losses }
 import ./protocol/messages { Message, NodeId, Packet, Time, Zone, end_of_time }
 import ./protocol/node { Node, Reaction, answers_added, packets_added }
 import ./scenario { Scenario }
-import ./tree { source }
+import ./tree { Tree, source }
 
 // One message. Serial numbers follow the order in which messages were sent.
 pub data Multicast { serial: Int, sender: NodeId, label: Label, zone: Zone }
@@ -62,6 +62,7 @@ pub fn run<E>(plan: Scenario, seed: Int, until: Time, observe: fn(Event) fails E
   while not world.is_complete() {
     invariant world.uncounted_answers() == 0
     invariant identical(world.plan, plan) and world.is_causal() and world.uncounted_packets() == 0
+    invariant world.is_confined()
 
     entry = world.agenda.pop(comes_before) else panic("the source's next status is on the agenda")
     world.now = min(entry.at, until)
@@ -103,7 +104,7 @@ type World {
 
 fn World.new(plan: Scenario, seed: Int) -> World {
   claim result.uncounted_answers() == 0 and result.uncounted_packets() == 0
-  claim identical(result.plan, plan) and result.is_causal()
+  claim identical(result.plan, plan) and result.is_causal() and result.is_confined()
 
   var world = World { plan, losses: Losses(plan.rules), unsent_packets: plan.packet_count }
   world.schedule(plan.start, source, :publish)
@@ -113,6 +114,7 @@ fn World.new(plan: Scenario, seed: Int) -> World {
     invariant world.nodes.count(entry => entry is not none)
       == plan.tree.sites[..id].count(each => each.role is :member)
     invariant world.nodes_are_causal() and world.agenda_is_causal()
+    invariant world.nodes.size == id and world.is_confined()
 
     match site.role {
       :router => world.nodes.push(none)
@@ -141,11 +143,18 @@ fn World.schedule(edit self, at: Time, site: NodeId, take job: Job) {
     @agenda_is_causal()
   }
 
+  claim if (old self).agenda_is_confined() and is_confined(@plan.tree, site, job) {
+    @agenda_is_confined()
+  }
+
   @agenda.push(Entry { at, order: @entry_count, site, job }, comes_before)
   @entry_count += 1
 }
 
 fn World.perform<E>(edit self, site: NodeId, job: Job, observe: fn(Event) fails E) {
+  proved require @is_confined() and is_confined(@plan.tree, site, job)
+
+  claim if succeeds { @is_confined() }
   claim if succeeds { @uncounted_answers() == (old self).uncounted_answers() }
   claim if succeeds and (old self).is_causal() and is_causal(site, job, (old self).published()) {
     @is_causal() and @uncounted_packets() == (old self).uncounted_packets()
@@ -181,15 +190,14 @@ fn World.multicast<E>(
   take message: Message,
   observe: fn(Event) fails E,
 ) {
+  proved require @plan.tree.is_in(sender, message.zone() else source)
+
+  claim if (old self).agenda_is_confined() { @agenda_is_confined() }
   claim if (old self).agenda_is_causal() and message.highest() <= @published() {
     @agenda_is_causal()
   }
 
-  zone = match message {
-    :request(_, _, chosen) | :repair(_, _, chosen) => chosen
-    :original(_) | :status(_) => source
-  }
-
+  zone = message.zone() else source
   multicast = Multicast { serial: @multicast_count, sender, label: Label.of(message), zone }
   @multicast_count += 1
   observe(Event { at: @now, site: sender, multicast, what: :sent })
@@ -205,12 +213,19 @@ fn World.forward<E>(
   came_from: NodeId?,
   observe: fn(Event) fails E,
 ) {
+  proved require may_carry(@plan.tree, site, envelope)
+
+  // At the edge of its zone, a message neither crosses the link nor meets the loss script.
+  claim before Losses.drops(_, _, _, to, _) { (old @plan).tree.is_in(to, envelope.multicast.zone) }
+  claim if (old self).agenda_is_confined() { @agenda_is_confined() }
   claim if (old self).agenda_is_causal() and envelope.message.highest() <= @published() {
     @agenda_is_causal()
   }
 
   multicast = envelope.multicast
-  for link in @plan.tree.sites[site].links {
+  links = @plan.tree.sites[site].links
+  proof @plan.tree.leaves_zone_is_exact(multicast.zone, site)
+  for link in links {
     if link.to == came_from or tree.leaves_zone(multicast.zone, site, link.to) { continue }
     if @losses.drops(multicast.label, site, link.to, @now) {
       observe(Event { at: @now, site, multicast, what: :dropped(link.to) })
@@ -229,6 +244,10 @@ fn World.deliver<E>(
   envelope: Frozen<Envelope>,
   observe: fn(Event) fails E,
 ) {
+  // Nobody hears a request or a repair from outside its zone.
+  proved require may_carry(@plan.tree, site, envelope)
+
+  claim if succeeds and (old self).is_confined() { @is_confined() }
   claim if succeeds { @uncounted_answers() == (old self).uncounted_answers() }
   claim if succeeds { @uncounted_packets() == (old self).uncounted_packets() }
   claim if succeeds and (old self).is_causal() and envelope.message.highest() <= @published() {
@@ -246,6 +265,7 @@ fn World.deliver<E>(
         - answers_added(reactions[..index])
     invariant @undelivered_packets == old @undelivered_packets - packets_added(reactions[..index])
     invariant if (old self).agenda_is_causal() { @agenda_is_causal() }
+    invariant if (old self).agenda_is_confined() { @agenda_is_confined() }
 
     match reaction.step {
       :received => @undelivered_packets -= 1

@@ -16,6 +16,12 @@ pub type Tree {
   pub readonly zones: Set<Zone> = Set(),  // As declared, so without the whole group.
   ids: Map<Text, NodeId>,
 }
+  claim every id in 1..@sites.size { @sites[id].links.size > 0 and @sites[id].links[0].to < id }
+
+  // Every link joins a site to its parent.
+  claim every id, site in @sites {
+    every link in site.links { @is_parent(link.to, id) or @is_parent(id, link.to) }
+  }
 
 pub fn Tree.new(source_name: Str) -> Tree {
   var ids = Map<Text, NodeId>()
@@ -57,11 +63,20 @@ pub fn Tree.member_counts(self) -> List<Int> {
 }
 
 pub fn Tree.zones_around(self, id: NodeId) -> Zones {
+  require id < @sites.size
+
+  claim result[0] == source and every zone in result { @is_in(id, zone) }
+
   // A deep tree without zones isn't climbed once for each member.
   if @zones.is_empty() { return [source] }
 
   var outward = List<Zone>(), site = id
   while site != source {
+    invariant site < @sites.size and every zone in outward { @is_in(id, zone) }
+    invariant every zone: Zone {
+      if @is_in(site, zone) { @is_in(id, zone) }
+    }
+
     if @zones.has(site) { outward.push(site) }
     site = @parent(site)
   }
@@ -75,6 +90,28 @@ fn Tree.parent(self, id: NodeId) -> NodeId { @sites[id].links[0].to }
 
 // Whether a link from a site in the zone leads out of it. Only the one above its top does.
 pub fn leaves_zone(zone: Zone, from: NodeId, to: NodeId) -> Bool { from == zone and to < from }
+
+spec fn Tree.is_parent(self, upper: NodeId, lower: NodeId) -> Bool {
+  upper < lower < @sites.size and @sites[lower].links.first()?.to == upper
+}
+
+// Whether the site is the zone's top, or under it.
+pub spec fn Tree.is_in(self, site: NodeId, zone: Zone) -> Bool {
+  decreases site
+  claim if result { zone <= site }
+
+  if zone == source or site == zone { return true }
+  up = @sites.get(site)?.links.first() else return false
+  up.to < site and @is_in(up.to, zone)
+}
+
+pub proof fn Tree.leaves_zone_is_exact(self, zone: Zone, from: NodeId) {
+  require from < @sites.size, @is_in(from, zone)
+
+  claim every link in @sites[from].links {
+    leaves_zone(zone, from, link.to) == not @is_in(link.to, zone)
+  }
+}
 
 test "links go both ways, and only members besides the source are receivers" {
   var tree = Tree("studio")

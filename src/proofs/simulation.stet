@@ -1,4 +1,5 @@
-// Why a World's counts of the work that's left are right, so that a run never finishes early.
+// Why a World's counts of the work that's left are right, so that a run never finishes early, and
+// why no message leaves its zone.
 part of simulation
 
 // How far `pending_answers` is from what the members themselves have pending.
@@ -61,4 +62,26 @@ proof fn all_full(nodes: [Node?], count: Int) {
   }
 
   if nodes.size > 0 { all_full(nodes[..nodes.size - 1], count) }
+}
+
+// Every member is in each zone that it can send to, and every copy is bound for a site in its zone.
+spec fn World.is_confined(self) -> Bool {
+  @agenda_is_confined() and every id, entry in @nodes {
+    if entry is some(member) {
+      every zone in member.distances.zones { @plan.tree.is_in(id, zone) }
+    }
+  }
+}
+
+spec fn World.agenda_is_confined(self) -> Bool {
+  every entry in @agenda.items() { is_confined(@plan.tree, entry.site, entry.job) }
+}
+
+spec fn is_confined(network: Tree, site: NodeId, job: Job) -> Bool {
+  if job is :arrive(envelope, _) { may_carry(network, site, envelope) } else { true }
+}
+
+spec fn may_carry(network: Tree, site: NodeId, envelope: Frozen<Envelope>) -> Bool {
+  zone = envelope.message.zone() else source
+  envelope.multicast.zone == zone and network.is_in(site, zone)
 }

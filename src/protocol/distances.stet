@@ -48,7 +48,7 @@ pub fn Distances.farthest(self, depth: Depth) -> Distance {
     every entry in @measured { (entry else result) <= result }
   }
 
-  claim @longest[depth] is none or @longest[depth] == result
+  claim result == (@longest[depth] else 100ms)
 
   @longest[depth] else first_guess
 }
@@ -56,6 +56,9 @@ pub fn Distances.farthest(self, depth: Depth) -> Distance {
 // What a request to a zone is timed by. The whole group's is the distance to the source.
 pub fn Distances.span(self, depth: Depth) -> Distance {
   require depth < @zones.size
+
+  claim if depth == whole_group { result == @to(@zones[0]) }
+  claim if depth != whole_group { result == (@longest[depth] else 100ms) }
 
   if depth == whole_group { @to(@zones[whole_group]) } else { @farthest(depth) }
 }

@@ -43,6 +43,14 @@ pub type Message =
   | repair(Packet, Attempt, Zone)
   | status(Status)
 
+// Where a request or a repair goes. Anything else goes everywhere.
+pub fn Message.zone(self) -> Zone? {
+  match self {
+    :request(_, _, zone) | :repair(_, _, zone) => zone
+    :original(_) | :status(_) => none
+  }
+}
+
 pub spec fn Message.requests(self, packet: Packet) -> Bool {
   self is :request(number, _, _) and number == packet
 }

@@ -64,6 +64,7 @@ pub fn Node.publish(edit self) -> Packet {
   }
 
   claim every packet: Packet { @due(packet) == (old self).due(packet) }
+  claim every packet: Packet { @requester.has_same_timer(old @requester, packet) }
   claim @distances == old @distances and identical(@repairer, old @repairer)
 
   next = @highest() + 1
