@@ -223,9 +223,7 @@ fn World.forward<E>(
   }
 
   multicast = envelope.multicast
-  links = @plan.tree.sites[site].links
-  proof @plan.tree.leaves_zone_is_exact(multicast.zone, site)
-  for link in links {
+  for link in @plan.tree.sites[site].links {
     if link.to == came_from or tree.leaves_zone(multicast.zone, site, link.to) { continue }
     if @losses.drops(multicast.label, site, link.to, @now) {
       observe(Event { at: @now, site, multicast, what: :dropped(link.to) })

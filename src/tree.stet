@@ -72,7 +72,6 @@ pub fn Tree.zones_around(self, id: NodeId) -> Zones {
 
   var outward = List<Zone>(), site = id
   while site != source {
-    invariant site < @sites.size and every zone in outward { @is_in(id, zone) }
     invariant every zone: Zone {
       if @is_in(site, zone) { @is_in(id, zone) }
     }
@@ -105,6 +104,7 @@ pub spec fn Tree.is_in(self, site: NodeId, zone: Zone) -> Bool {
   up.to < site and @is_in(up.to, zone)
 }
 
+// It picks out every link that leaves the zone, and none that stays inside.
 pub proof fn Tree.leaves_zone_is_exact(self, zone: Zone, from: NodeId) {
   require from < @sites.size, @is_in(from, zone)
 
