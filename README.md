@@ -45,6 +45,8 @@ router core under studio 40ms          # A router only forwards. The delay is th
 receiver ann under core 3ms            # A receiver forwards too, if anything is under it.
 receivers 4 desk under ann 2ms..8ms    # desk1 to desk4, with evenly spaced delays.
 
+zone ann                               # A recovery zone, of ann and everything under it.
+
 send 5 every 100ms from 3s             # Packets 1 to 5. Without `from`, after 3 status intervals.
 status every 1s                        # This is the default.
 
@@ -57,18 +59,57 @@ drop all from ann to desk4 during 3.4s..5s
 link. Without `times` or `during`, it loses only the first message of each kind for each packet, and
 the first status. A name has to be declared before it's used.
 
+## Zones
+
+`zone NAME` makes a zone of a router or a receiver and everything under it, even what's declared
+later. It needs at least two members. Zones may nest, and the whole group is the outermost, with the
+source's name. A member asks its smallest zone first, and a request or a repair never leaves its zone.
+
+In examples/zones.txt, a hundred listeners are in four wings. Twenty packets are each lost by one
+listener, and then one is lost by the whole north wing.
+
+    tmp/mend examples/zones.txt
+    grep -v '^zone' examples/zones.txt | tmp/mend -
+
+| | With zones | Without |
+|-|-:|-:|
+| Link crossings of requests and repairs | 2,637 | 8,374 |
+| Repair copies that reached a holder | 1,832 | 5,611 |
+| Delay for one listener's loss | 35 to 110 ms | 86 to 188 ms |
+| Delay for the loss above the north wing | 189 ms | 154 ms |
+
+So the zones save over two thirds of the recovery traffic. The loss above a zone costs 35 ms more,
+since the wing first asks itself in vain, and each further zone that lacked the packet would add its
+own wait. More repairs are sent, 75 against 56, since each wing's timers have to adapt separately.
+
+With zones, the summary ends with a row for each, and `--details` and `--trace` name each message's.
+
+```
+Zone    Requests  Repairs  Link crossings  Recovered  Delay ms: median      max
+north          8       14             550          5            64.739   78.299
+east           5       24             725          5            75.542   95.724
+south          5       16             525          5            70.079  104.205
+west           5       20             625          5            63.017  109.614
+studio         1        1             212         25           188.981  188.981
+```
+
 ## The rules that members follow
 
 They're in src/protocol/, starting from node.stet, and know nothing of the simulation. The members
-are the source and the receivers, and every message goes to all of them.
+are the source and the receivers. Originals and statuses go to all of them, and a request or a repair
+goes to one zone around its sender.
 
 - **Status.** Each member regularly sends the highest packet number that it knows of, and echoes the
   others' timestamps. That gives each its distance from the others, with no common clock.
-- **Asking.** A member that finds a packet missing waits 2 to 4 times its distance from the source,
-  and asks. When it asks, or hears someone else ask, it starts a new wait from a window twice as long.
-- **Answering.** Any holder waits 1 to 2 times its distance from the asker, and repairs the packet,
-  unless it hears the repair first.
-- **Adapting.** Those windows widen after a round with duplicates, and narrow after one without.
+- **Asking.** A member's *span* for a zone is its distance from the farthest member that it has
+  measured there, and for the whole group its distance from the source. When it finds a packet
+  missing, it waits 2 to 4 spans of its smallest zone, and asks there.
+- **Moving outward.** When it asks its zone, or hears someone ask that or a wider one, it moves to the
+  zone just outside. It waits 4 spans of the one that was asked, plus 2 to 4 of the new one. Once the
+  whole group is asked, it stays there, and each round starts a wait from a window twice as long.
+- **Answering.** Any holder waits 1 to 2 times its distance from the asker, and repairs the packet in
+  the zone that was asked, unless it hears a repair first.
+- **Adapting.** Each zone's windows widen after a round with duplicates, and narrow after one without.
   Requests and repairs are numbered by attempt, so that a retry isn't taken for a duplicate.
 
 ## Reading the report
@@ -79,50 +120,61 @@ are the source and the receivers, and every message goes to all of them.
   the sender, and went on to arrive. A retry doesn't duplicate the message that it follows, even if
   that one was only slow to be answered.
 - A repair **mends** the receivers that first get the packet from it. Its other copies reach holders.
+- A zone's row counts the messages that were sent to that very zone, and the recoveries that its
+  repairs made. The zones inside it have their own rows.
 - In a run that's stopped, the times only cover receivers that had recovered, and a duplicate only
   counts if the earlier message had arrived.
 
 ## What's proved, and what's tested
 
-Proved of one member, for any messages in any order:
+Proved of one member, for any messages to its zones in any order:
 
 - It holds a packet exactly when it has published it, or heard the original or a repair. It only
   repairs what it holds, and only asks for what it lacks.
 - It knows of a packet as soon as a status or any other message has that number or a later one.
 - Every packet that it knows of and lacks has a request timer, and waking it when that's due gives a
-  request. The first wait lies in the window for its distance from the source. Each retry's lies in
-  a window that's doubled once more, up to 64 times the first.
+  request. The first wait is for its smallest zone, and lies in the window for its span there.
+- Each request that it sends moves it one zone outward, with a wait of four spans of the old zone plus
+  one from the new zone's window. It never moves inward. After each request to the whole group, its
+  wait lies in a window that's doubled once more, up to 64 times the first.
 - Hearing a request for a missing packet starts a whole new wait, which is no shorter than the last,
-  and makes the timer later (within a century). The window doubles as for a retry, unless the request
-  came within a round trip of the one that began the round. The timer ends up at most a microsecond
+  and makes the timer later (within a century). It moves on, or its window doubles, as if it had asked
+  that zone itself. The wait only restarts if it had left that zone, or if the request came within a
+  round trip of the one that began the whole group's round. The timer ends up at most a microsecond
   past its old time or the end of that wait, whichever is later.
 - A holder that's asked sets a timer in the window for its distance from the asker. The exceptions
-  are that an answer is pending already, or that it sent or heard a repair within a round trip.
-- Hearing a repair leaves it no answer or request pending for that packet.
+  are that an answer is pending already, which keeps its time and zone, or that it sent or heard a
+  repair within a round trip. A repair only goes to the zone of the request that set its timer.
+- Hearing a repair, to any zone, leaves it no answer or request pending for that packet.
 - No message moves or stops another packet's timer. The member tells its driver of every timer that
   a message changes, and of each step that it takes, once.
 - Only a status changes a distance, and only the sender's. An echo gives the exact distance on a
-  symmetric path, whatever the clocks read (within a century). The farthest is the longest measured.
+  symmetric path, whatever the clocks read (within a century). A zone's farthest is the longest
+  measured to anyone whose status names that zone, and the whole group's is the longest of all.
 - Its adapting never stalls by waiting for a message that it has sent already, or has no timer for.
 
 Proved of the simulation: a run only counts as finished if every member holds every packet and nobody
 has an answer pending. It's only stopped unfinished at its time limit. That a run does finish, so
-that everyone gets everything, is only tested.
+that everyone gets everything, is only tested. A member only sends to zones that it's in, and no
+request or repair is heard outside its zone, or crosses or meets a `drop` line on a link that leaves it.
 
 Proved of the formula for adapting: duplicates widen a window and their absence narrows it, by at
 most a factor of two and within fixed limits. The size of each step, numbering attempts, counting
 duplicates, judging a round slow and applying the formula are only tested, against a plain version.
 So a window's width is only proved to be from 1 to 1,000 distances. That duplicates die down is
-tested on a few trees.
+tested on a few trees, with and without zones.
 
-Also only tested, on generated trees that lose every kind of message:
+Also only tested, on generated trees that lose every kind of message, with and without zones:
 
+- That a member is told of all of its zones, in order, and that a message reaches all of its zone.
 - The network's delays, its forwarding and its loss script, and that alarms go off on time.
 - That retries don't widen a window.
 - That a run goes on until nothing but statuses is in flight, and no longer.
 - Every figure and name in the report and in `--details`, against a plain retelling of the events.
 
 The scenario reader, `--trace`, the exit codes and that a seed repeats its run are tested by example.
+So is that a scenario without zones prints what it did before there were any, on a hundred trees. That
+it's no slower was measured by hand.
 The proofs are about calls that return. Some indexes and counts are checked at run time instead, and
 a failed check would end the program.
 
@@ -132,11 +184,14 @@ Every member hears every status, so time and memory grow with the square of the 
 listeners take about 1.5 s and 50 MB, and three rounds of status among 5,000 take a minute and 1 GB.
 A longer `status every` speeds up a long stream.
 
-Every member hears every request too, and a burst of losses is over before the timers can adapt. If
+Without zones, every member hears every request too, and a burst of losses is over before the timers can adapt. If
 the thousand lose 100 packets in a row, they send 16,000 requests, which take 80 s and 700 MB.
 
 Every request is remembered for the report, and a near receiver asks often. One that's 50us from the
-source and goes unanswered for a simulated day takes 700 MB, so use `--until` with long outages.
+source and goes unanswered for a simulated day takes 770 MB, so use `--until` with long outages.
+
+Statuses go everywhere, so zones don't make them cheaper. Deep nesting adds to their cost: a chain of
+a thousand receivers, each the top of a zone, takes 3 s and 180 MB, against 0.7 s and 45 MB.
 
 A million packets with 50,000 `drop` lines take about a second. Thousands of lines that all name the
 same packets on one link are slower, since each of those packets is checked against them all.

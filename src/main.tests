@@ -2,6 +2,7 @@
 import server/scenarios { CommandResult, run_command }
 
 const branch: [u8] = embed "../examples/branch.txt"
+const wings: [u8] = embed "../examples/zones.txt"
 
 // Packet 1 is due at 3010ms, and packet 2 reveals its loss at 3030ms.
 const pair = """
@@ -458,5 +459,15 @@ test "a bad zone exits with 2" with scenarios {
   with_tool(() => {
     expect run_command("-", input: campus + lines)
       == CommandResult { exit_code: 2, stderr: "mend: {message}\n" }
+  })
+}
+
+test "zones save the traffic that README.md says, and delay a loss above one" with scenarios {
+  zoned = wings.utf8_lossy()
+  with_tool(() => {
+    with_zones = run_command("-", input: zoned).stdout
+    without = run_command("-", input: zoned.replace("\nzone ", "\n# ")).stdout
+    expect with_zones.contains("a holder: 1,832 of ") and without.contains("a holder: 5,611 of ")
+    expect with_zones.contains(" 188.981\n\n") and without.contains(" 154.156\n\n")
   })
 }
