@@ -1,24 +1,30 @@
 # Notes
 
 ## Open questions
-- A zone's windows "adapt as now", but a member now joins a zone's round later than it notices the
-  loss. Here its round begins when it moves to that zone, or first hears that zone asked. So the four
-  spans that it waits for the zone inside count toward a slow round, and it adapts to a zone's
-  duplicates even if they made it skip that zone. Is that meant?
+- `ask within` says that every receiver asks within the limit, and rule 2 that hearing a request
+  postpones its own. Both can't hold when a request is heard for a timer that's already on its limit.
+  There rule 2 is kept: the limit starts again from the request that was heard, as if the member had
+  sent it. So one that shares a loss can stay silent past its first limit, but only while it hears
+  others ask at least that often. Is that meant, or should it ask on the limit whatever it has heard?
 
 ## Rules that must always hold
 1. A receiver never gives up on a missing packet: until it arrives, a request for it is pending.
-2. Hearing someone else ask postpones my own request, and never brings it forward.
+2. Hearing someone else ask postpones my own request, even on its limit, and never brings it forward.
 3. A holder that hears a repair doesn't send the answer that it had pending.
 4. A lost final packet is noticed as soon as a status message reveals its number.
 5. Nobody repairs a packet that they never received, or asks for one that they have.
-6. Duplicates spread the timers out, and rounds without any draw them in again, in every zone.
+6. Duplicates spread the timers out, and rounds without any draw them in again, in every zone. A limit
+   shortens the waits that are drawn, and never the window that they're drawn from.
 7. The report tells what happened, and the same scenario and seed give the same report.
 8. No request or repair leaves its zone, and a repair goes only to a zone that its sender heard asked.
 9. Zones never strand a packet: a member that still lacks it moves outward with each request, and
    then keeps asking the whole group.
-10. A scenario without zones prints exactly what it did before there were zones, for every seed, and
-    is no slower.
+10. A scenario without zones or a limit prints exactly what it did before there were zones, for every
+    seed, and is no slower.
+11. With `ask within`, a listener that loses a packet alone asks within the limit, and goes on asking
+    at least that often until it arrives.
+12. A scenario without `ask within`, or with a limit that no timer reaches, prints exactly what it did
+    before there were limits, for every seed.
 
 ## Other rules that a user would notice
 - A scenario has exactly one source, and nobody joins or leaves.
@@ -29,15 +35,21 @@
 - Only a request to the whole group doubles a wait, and only the first of a round. Others within a
   round trip of it just restart the wait, as does a request to a zone that the member has left.
 - A request's wait stops doubling at 64 times its first window, and the requests go on.
+- A request that's heard moves a timer that's short of its limit no further than that limit. If the
+  request itself reveals the loss, the limit runs from then. A timer that's on its limit gets a new
+  one, which ends at least a microsecond later. A wait that restarts has the length that was drawn.
 - A holder ignores a request that comes within a round trip of a repair, since the two may have
   crossed. If it was really a retry, or the repair's zone left the asker out, it has to try again.
 - A pending answer keeps its time and zone when another request comes. A repair to any zone cancels it.
 - A member has a request window and a repair window for each of its zones. Each adapts to that zone's
   messages alone, and attempts are numbered in each zone separately. A round is forgotten if the
   member moves on, or its answer is canceled, before anyone has spoken in that zone.
+- A member's round in a zone begins when it moves to that zone, or first hears that zone asked. So the
+  four spans that it waits for the zone inside count toward a slow round, and it adapts to a zone's
+  duplicates even if they made it skip that zone.
 - A window at most doubles or halves in a round, and a burst of losses counts as one round. Its
   width stays between 1 and 1,000 distances, though after many shared losses that can make a receiver
-  wait long for a packet that it lost alone.
+  wait long for a packet that it lost alone, unless there's an `ask within` line.
 - The report doesn't call a retry a duplicate, even one that only came because the answer was slow.
   It does compare messages to different zones, so long as the earlier one reached the later's sender.
 - A member counts a message as a duplicate if it comes within a round trip of the round's first, and
