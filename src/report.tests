@@ -2,6 +2,7 @@ import codec
 import sha256
 import ./retelling { Retelling, words_of }
 import ./samples { each_scenario }
+import ./scenario { InvalidScenario, Scenario }
 import ./simulation { Event }
 import ./timeline
 
@@ -48,11 +49,11 @@ test "every word of the report agrees with a plain retelling, wherever the run s
   expect words_of(findings.details()) == plain.details()
 }
 
-// The digest is from the program as it was before there were zones.
-test "scenarios without zones print exactly what they always have" {
+// A digest of all that's printed for a hundred scenarios.
+fn printed_digest(scenario_for: fn(Int) -> Scenario fails InvalidScenario) -> Text {
   var printed = ""
   for seed in 1..=100 {
-    plan = samples.random_scenario(seed)
+    plan = scenario_for(seed)
     var records = Ledger()
     outcome = simulation.run(plan, seed, 1h, event => {
       records.record(event)
@@ -63,6 +64,17 @@ test "scenarios without zones print exactly what they always have" {
     printed += "{findings.summary()}{findings.details()}{outcome.idle_lines}"
   }
 
-  expect codec.hex(sha256.sha256(printed))
+  codec.hex(sha256.sha256(printed))
+}
+
+// The digest is from the program as it was before there were zones.
+test "scenarios without zones print exactly what they always have" {
+  expect printed_digest(samples.random_scenario)
     == "3a400af7f864c41f51b7ba7e357a3b66186feae9822476410db31060d0d0a3b9"
+}
+
+// And this one is from before there was an `ask within` line.
+test "scenarios with zones and no limit print exactly what they always have" {
+  expect printed_digest(samples.zoned_scenario)
+    == "dd7fa130f271248743085e490341aa0587a24732e541a03d6b5a9f4454e10535"
 }
