@@ -4,7 +4,7 @@ import random { Rng }
 import ./distances { Distances }
 import ./messages { Message, NodeId, Packet, Status, Time, Zones, end_of_time, whole_group }
 import ./repairs { Repairer }
-import ./requests { Requester }
+import ./requests { AskLimit, Requester }
 
 // What a message made a member do about one packet. Its timer may have changed, so ask `due` again.
 pub data Reaction { packet: Packet, step: Step }
@@ -27,7 +27,7 @@ pub type Node {
   // Nobody is waiting to repair a packet that they don't have.
   claim every packet: Packet { @repairer.due(packet) is none or @requester.holds(packet) }
 
-pub fn Node.new(id: NodeId, zones: Zones, rng: Rng) -> Node {
+pub fn Node.new(id: NodeId, zones: Zones, rng: Rng, ask_limit: AskLimit? = none) -> Node {
   claim result.distances == Distances(id, zones)
   claim result.highest() == 0
   claim result.requester.held_count() == 0 and result.repairer.pending_count() == 0
@@ -36,7 +36,7 @@ pub fn Node.new(id: NodeId, zones: Zones, rng: Rng) -> Node {
 
   Node {
     distances: Distances(id, zones),
-    requester: Requester(zones.size),
+    requester: Requester(zones.size, ask_limit),
     repairer: Repairer(zones.size),
     rng,
   }
@@ -187,9 +187,19 @@ pub fn Node.hear(edit self, sender: NodeId, message: Message, now: Time) -> List
     }
     :request(packet, attempt, zone) => {
       asked = @distances.depth_of(zone)
+      reveals_loss = packet > @highest()
       @learn_of(packet, now, edit reactions)
       if not @holds(packet) {
-        @requester.postpone(packet, attempt, asked, sender, now, @distances, edit @rng)
+        @requester.postpone(
+          packet,
+          attempt,
+          asked,
+          sender,
+          now,
+          @distances,
+          edit @rng,
+          reveals_loss,
+        )
         reactions.push(Reaction { packet, step: :postponed })
       } else {
         @requester.note_late_request(packet, attempt, asked, now, @distances.to(sender))

@@ -32,6 +32,24 @@ test "a request reveals a packet that the node hadn't heard of" {
   expect node.steps(:request(2, 1, 0), 0s) == [(1, :noticed), (2, :noticed), (2, :postponed)]
 }
 
+test "each packet has its own limit, even one whose loss a request reveals" {
+  var node = Node(1, [0], random.new(1), 50ms)
+  _ = node.hear(0, :original(2), 0s)
+  _ = node.hear(2, :request(4, 1, 0), 10ms)
+  expect node.due(1) == 50ms and node.due(3) == 60ms and node.due(4) == 60ms
+
+  expect node.wake(1, 50ms) == :request(1, 1, 0)
+  _ = node.hear(2, :request(4, 2, 0), 55ms)
+  expect node.due(1) == 100ms and node.due(3) == 60ms and node.due(4) == 105ms
+}
+
+test "a holder's wait to answer has no limit" {
+  var node = Node(1, [0], random.new(1), 1ms)
+  _ = node.hear(0, :original(1), 0s)
+  _ = node.hear(2, :request(1, 1, 0), 0s)
+  expect node.due(1) is some(due) and 100ms <= due <= 200ms
+}
+
 test "any holder answers, unless it hears the repair first" {
   var node = receiver_with([1, 2])
   expect node.steps(:request(1, 1, 0), 0s) == [(1, :offered)]
@@ -65,7 +83,7 @@ test "each zone's windows adapt as a plain version's do, whatever is heard and s
   zones: List<Size> = if each(false, true) { [0, 10, 11] } else { [0] }
   smallest = zones.size - 1
   var rng = random.new(seed), zone_rng = random.stream(seed, 1)
-  var node = Node(1, zones, random.new(seed))
+  var node = Node(1, zones, random.new(seed), if each(false, true) { 60ms } else { none })
   var requests = List.filled(zones.size, PlainWindow(200))
   var repairs = List.filled(zones.size, PlainWindow(100))
   var now = 0s, distances = [100ms; 4], longest = List<Duration?>.filled(zones.size, none)

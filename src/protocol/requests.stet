@@ -15,11 +15,15 @@ const spans_to_answer = 4
 const max_backoff = 64
 type Backoff = Int where 1 <= it <= max_backoff
 
+// How soon a member has to ask for a missing packet, and then to ask again.
+pub type AskLimit = Duration where it >= 1ms
+
 // A missing packet's timer, and the zone that it will ask. Only the whole group is asked more than
 // once. There, a round is one request, and any others within a round trip of it.
 type Want {
   due: Time,
-  wait: Duration,
+  wait: Duration,   // As it was drawn, even if the deadline cut it short.
+  deadline: Time?,  // When the limit runs out, if there is one.
   depth: Depth,
   backoff: Backoff = 1,
   round_began: Time? = none,
@@ -29,10 +33,20 @@ pub type Requester {
   pub readonly highest: Int = 0,  // Every packet up to this one is known to exist.
   wants: Map<Packet, Want> = Map(),
   pub readonly pacers: List<Pacer>,  // By depth.
+  pub readonly limit: AskLimit?,
 }
   claim @highest >= 0 and @pacers.size > 0
   claim every pacer in @pacers { pacer.lead == lead }
   claim every packet, want in @wants { packet <= @highest and want.depth < @pacers.size }
+
+  // With a limit, every timer has a deadline, and is never set past it.
+  claim every _, want in @wants {
+    if want.deadline is some(deadline) {
+      @limit is not none and want.due <= deadline
+    } else {
+      @limit is none
+    }
+  }
 
   // Only requests to the whole group double a wait.
   claim every _, want in @wants {
@@ -47,10 +61,10 @@ pub type Requester {
     }
   }
 
-pub fn Requester.new(zone_count: Size) -> Requester {
+pub fn Requester.new(zone_count: Size, limit: AskLimit? = none) -> Requester {
   require zone_count > 0
 
-  Requester { pacers: List.filled(zone_count, Pacer(lead, first_spread)) }
+  Requester { pacers: List.filled(zone_count, Pacer(lead, first_spread)), limit }
 }
 
 fn Requester.smallest_zone(self) -> Depth { @pacers.size - 1 }
@@ -88,6 +102,7 @@ pub fn Requester.learn_of(edit self, highest: Int, now: Time, distances: Distanc
   }
 
   depth = @smallest_zone()
+  deadline = @limit.map(limit => now + limit)
   while @highest < highest {
     // Only the first packet of a gap can change the spread, so they all have the same window.
     invariant @highest == old @highest or @pacers[depth].is_busy(now, distances.farthest(depth))
@@ -99,7 +114,7 @@ pub fn Requester.learn_of(edit self, highest: Int, now: Time, distances: Distanc
     span = distances.span(depth)
     @pacers[depth].begin_round(@highest, now, span, distances.farthest(depth))
     wait = @pacers[depth].draw(span, edit rng)
-    @wants[@highest] = Want { due: now + wait, wait, depth }
+    @wants[@highest] = Want { due: no_later(now + wait, deadline), wait, deadline, depth }
   }
 }
 
@@ -110,7 +125,8 @@ pub fn Requester.receive(edit self, packet: Packet) {
   if @wants.swap_remove(packet) is some(want) { @pacers[want.depth].end_round(packet) }
 }
 
-// Holds back this member's own request, since someone else has asked.
+// Holds back this member's own request, since someone else has asked. `reveals_loss` says that it
+// only noticed the loss by hearing that.
 pub fn Requester.postpone(
   edit self,
   packet: Packet,
@@ -120,6 +136,7 @@ pub fn Requester.postpone(
   now: Time,
   distances: Distances,
   edit rng: Rng,
+  reveals_loss: Bool = false,
 ) {
   require asked < @pacers.size, distances.zones.size == @pacers.size
 
@@ -142,9 +159,15 @@ pub fn Requester.postpone(
     want.wait = max(want.wait, wait)
   }
 
+  // A timer that's on its deadline has to be postponed too, so the request that was heard stands in
+  // for this member's own, and the limit starts again. For a new loss, it has only just started.
+  if @limit is some(limit) and want.due == want.deadline and not reveals_loss {
+    want.deadline = max(now + limit, want.due + 1us)
+  }
+
   // The wait starts again from now. Adding it to what's left would let a neighbor who asks often
   // put this request off without limit.
-  want.due = max(now + want.wait, want.due + 1us)
+  want.due = no_later(max(now + want.wait, want.due + 1us), want.deadline)
 }
 
 // Someone has asked for a packet that this member holds. If it was missing here a moment ago, that
@@ -175,9 +198,12 @@ pub fn Requester.wake(
   asked = want.depth
   attempt = @pacers[asked].note_sent(packet, now)
   want.wait = want.advance(packet, now, distances, edit @pacers, edit rng)
-  want.due = now + want.wait
+  want.deadline = @limit.map(limit => now + limit)
+  want.due = no_later(now + want.wait, want.deadline)
   (attempt, asked)
 }
+
+fn no_later(due: Time, deadline: Time?) -> Time { min(due, deadline else due) }
 
 // The present zone has just been asked. Moves to the next one out, or to the whole group's next
 // round, and draws a wait for that.

@@ -177,3 +177,51 @@ test "duplicates widen their own zone's window, even if they made a member skip 
 
   expect requester.pacers.map(pacer => Int(pacer.spread)) == spreads
 }
+
+fn missing_within(limit: AskLimit?, distances: Distances, edit rng: Rng) -> Requester {
+  var requester = Requester(distances.zones.size, limit)
+  requester.learn_of(1, 0s, distances, edit rng)
+  requester
+}
+
+test "a limit shortens just the waits that pass it, and changes no draw or zone" (seed: u8) {
+  limit = each(1ms, 9ms, 40ms, 150ms, 500ms, 1h)
+  var rng = random.new(seed), limited = missing_within(limit, in_lab(), edit rng)
+  var free_rng = random.new(seed), free = missing_within(none, in_lab(), edit free_rng)
+  var now = 0s, free_now = 0s
+  for _ in 0..10 {
+    expect limited.first_due() - now == min(free.first_due() - free_now, limit)
+    now = limited.first_due()
+    free_now = free.first_due()
+    expect limited.wake(1, now, in_lab(), edit rng)
+      == free.wake(1, free_now, in_lab(), edit free_rng)
+  }
+}
+
+test "a request that's heard postpones a timer as far as its limit" (seed: u8) {
+  var rng = random.new(seed), requester = missing_within(401ms, unmeasured, edit rng)
+  requester.postpone(1, 1, whole_group, 2, 50ms, unmeasured, edit rng)
+  expect requester.first_due() == 401ms
+}
+
+test "a timer that's on its limit is still postponed, since the limit starts again" (seed: u8) {
+  var rng = random.new(seed), requester = missing_within(150ms, unmeasured, edit rng)
+  for (heard_at, due) in [(0ms, 150ms + 1us), (50ms, 200ms), (50ms, 200ms + 1us), (200ms, 350ms)] {
+    requester.postpone(1, 1, whole_group, 2, heard_at, unmeasured, edit rng)
+    expect requester.first_due() == due
+  }
+}
+
+test "a wait that was cut short restarts at its whole length, within the new limit" (seed: u8) {
+  var rng = random.new(seed), limited = missing_within(48ms, in_lab(), edit rng)
+  var free_rng = random.new(seed), free = missing_within(none, in_lab(), edit free_rng)
+  limited.postpone(1, 1, lab, 2, 0ms, in_lab(), edit rng)
+  free.postpone(1, 1, lab, 2, 0ms, in_lab(), edit free_rng)
+  wait = free.first_due()  // From 30ms to 48ms.
+  expect limited.first_due() == wait
+
+  for (heard_at, due) in [(20ms, 48ms), (25ms, 25ms + wait), (50ms, 25ms + 48ms)] {
+    limited.postpone(1, 1, lab, 2, heard_at, in_lab(), edit rng)
+    expect limited.first_due() == due
+  }
+}
