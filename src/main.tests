@@ -471,3 +471,317 @@ test "zones save the traffic that README.md says, and delay a loss above one" wi
     expect with_zones.contains(" 188.981\n\n") and without.contains(" 154.156\n\n")
   })
 }
+
+const small_campus = """
+  source studio
+  router campus under studio 40ms
+  router lab under campus 5ms
+  receiver ann under lab 1ms
+  receiver bob under lab 2ms
+  receiver cat under campus 3ms
+  send 3 every 100ms from 3s
+
+  """
+
+test "a first wait that would pass the limit ends on it" with scenarios {
+  script = """
+    ask within 80ms
+    drop original 2 from lab to ann
+    """
+  stdout = """
+      3000.000  studio sends original 1
+      3100.000  studio sends original 2
+      3145.000  lab loses studio's original 2 on the link to ann
+      3200.000  studio sends original 3
+      3246.000  ann hears studio's original 3: misses 2, and will ask at 3326.000
+      3326.000  ann sends request 2
+      3329.000  bob hears ann's request 2: will answer at 3333.205
+      3333.205  bob sends repair 2
+      3335.000  cat hears ann's request 2: will answer at 3346.578
+      3336.205  ann hears bob's repair 2: recovers it
+      3343.205  cat hears bob's repair 2: cancels its answer
+      3372.000  studio hears ann's request 2: will answer at 3441.940
+      3380.205  studio hears bob's repair 2: cancels its answer
+
+    Delivered 3 packets to 3 receivers, and finished at 3380.205 ms.
+
+    Packet  Asked  Repaired  Recovered  Unnoticed ms  Delay ms: min  median     max
+         2  ann    bob               1       100.000         90.205  90.205  90.205
+
+    Message   Sent  Duplicates  Link crossings  Drops
+    original     3           0              14      1
+    request      1           0               5      0
+    repair       1           0               5      0
+    status      13           0              65      0
+
+    Repairs that mended nobody: 0 of 1
+    Repair copies that reached a holder: 2 of 3
+
+    """
+  with_tool(() => {
+    expect run_command("- --trace", input: small_campus + script) == CommandResult { stdout }
+  })
+}
+
+test "waits double until they reach the limit" with scenarios {
+  script = """
+    drop original 2 from lab to ann
+    drop request from ann to lab times 3
+    ask within 0.4s
+    """
+  stdout = """
+      3000.000  studio sends original 1
+      3100.000  studio sends original 2
+      3145.000  lab loses studio's original 2 on the link to ann
+      3200.000  studio sends original 3
+      3246.000  ann hears studio's original 3: misses 2, and will ask at 3369.278
+      3369.278  ann sends request 2
+      3369.278  ann loses ann's request 2 on the link to lab
+      3683.610  ann sends request 2
+      3683.610  ann loses ann's request 2 on the link to lab
+      4083.610  ann sends request 2
+      4083.610  ann loses ann's request 2 on the link to lab
+      4483.610  ann sends request 2
+      4486.610  bob hears ann's request 2: will answer at 4490.815
+      4490.815  bob sends repair 2
+      4492.610  cat hears ann's request 2: will answer at 4504.188
+      4493.815  ann hears bob's repair 2: recovers it
+      4500.815  cat hears bob's repair 2: cancels its answer
+      4529.610  studio hears ann's request 2: will answer at 4599.550
+      4537.815  studio hears bob's repair 2: cancels its answer
+
+    Delivered 3 packets to 3 receivers, and finished at 4537.815 ms.
+
+    Packet  Asked                  Repaired  Recovered  Unnoticed ms  Delay ms: min    median       max
+         2  ann, ann, ann +1 more  bob               1       100.000       1247.815  1247.815  1247.815
+
+    Message   Sent  Duplicates  Link crossings  Drops
+    original     3           0              14      1
+    request      4           0               5      3
+    repair       1           0               5      0
+    status      18           0              90      0
+
+    Repairs that mended nobody: 0 of 1
+    Repair copies that reached a holder: 2 of 3
+
+    Packet  Message  Sender     At ms  Mended  Duplicate
+         2  request  ann     3369.278       -  no
+         2  request  ann     3683.610       -  no
+         2  request  ann     4083.610       -  no
+         2  request  ann     4483.610       -  no
+         2  repair   bob     4490.815       1  no
+
+    Packet  Receiver  Repairer  Unnoticed ms  Delay ms
+         2  ann       bob            100.000  1247.815
+
+    """
+  with_tool(() => {
+    expect run_command("- --trace --details", input: small_campus + script)
+      == CommandResult { stdout }
+  })
+}
+
+test "a limit covers a zone's four spans too, and the member still moves outward" with scenarios {
+  script = """
+    zone lab
+    zone campus
+    ask within 25ms
+    drop original 2 from lab to ann
+    drop request from ann to lab times 2
+    """
+  stdout = """
+      3000.000  studio sends original 1
+      3100.000  studio sends original 2
+      3145.000  lab loses studio's original 2 on the link to ann
+      3200.000  studio sends original 3
+      3246.000  ann hears studio's original 3: misses 2, and will ask at 3254.040
+      3254.040  ann sends request 2 in lab
+      3254.040  ann loses ann's request 2 in lab on the link to lab
+      3279.040  ann sends request 2 in campus
+      3279.040  ann loses ann's request 2 in campus on the link to lab
+      3304.040  ann sends request 2
+      3307.040  bob hears ann's request 2: will answer at 3311.245
+      3311.245  bob sends repair 2
+      3313.040  cat hears ann's request 2: will answer at 3324.618
+      3314.245  ann hears bob's repair 2: recovers it
+      3321.245  cat hears bob's repair 2: cancels its answer
+      3350.040  studio hears ann's request 2: will answer at 3419.980
+      3358.245  studio hears bob's repair 2: cancels its answer
+
+    Delivered 3 packets to 3 receivers, and finished at 3358.245 ms.
+
+    Packet  Asked          Repaired  Recovered  Unnoticed ms  Delay ms: min  median     max
+         2  ann, ann, ann  bob               1       100.000         68.245  68.245  68.245
+
+    Message   Sent  Duplicates  Link crossings  Drops
+    original     3           0              14      1
+    request      3           0               5      2
+    repair       1           0               5      0
+    status      13           0              65      0
+
+    Repairs that mended nobody: 0 of 1
+    Repair copies that reached a holder: 2 of 3
+
+    Zone    Requests  Repairs  Link crossings  Recovered  Delay ms: median     max
+    lab            1        0               0          0
+    campus         1        0               0          0
+    studio         1        1              10          1            68.245  68.245
+
+    """
+  with_tool(() => {
+    expect run_command("- --trace", input: small_campus + script) == CommandResult { stdout }
+  })
+}
+
+test "each missing packet has its own limit" with scenarios {
+  script = """
+    ask within 80ms
+    drop original 1 from lab to ann
+    drop original 3 from lab to ann
+    drop request 1 from ann to lab times 5
+    """
+  stdout = """
+      3000.000  studio sends original 1
+      3045.000  lab loses studio's original 1 on the link to ann
+      3100.000  studio sends original 2
+      3146.000  ann hears studio's original 2: misses 1, and will ask at 3226.000
+      3200.000  studio sends original 3
+      3226.000  ann sends request 1
+      3226.000  ann loses ann's request 1 on the link to lab
+      3245.000  lab loses studio's original 3 on the link to ann
+      3306.000  ann sends request 1
+      3306.000  ann loses ann's request 1 on the link to lab
+      3386.000  ann sends request 1
+      3386.000  ann loses ann's request 1 on the link to lab
+      3422.360  ann hears bob's status: misses 3, and will ask at 3502.360
+      3466.000  ann sends request 1
+      3466.000  ann loses ann's request 1 on the link to lab
+      3502.360  ann sends request 3
+      3505.360  bob hears ann's request 3: will answer at 3509.565
+      3509.565  bob sends repair 3
+      3511.360  cat hears ann's request 3: will answer at 3522.938
+      3512.565  ann hears bob's repair 3: recovers it
+      3519.565  cat hears bob's repair 3: cancels its answer
+      3546.000  ann sends request 1
+      3546.000  ann loses ann's request 1 on the link to lab
+      3548.360  studio hears ann's request 3: will answer at 3618.300
+      3556.565  studio hears bob's repair 3: cancels its answer
+      3626.000  ann sends request 1
+      3629.000  bob hears ann's request 1: will answer at 3634.871
+      3634.871  bob sends repair 1
+      3635.000  cat hears ann's request 1: will answer at 3645.565
+      3637.871  ann hears bob's repair 1: recovers it
+      3644.871  cat hears bob's repair 1: cancels its answer
+      3672.000  studio hears ann's request 1: will answer at 3744.409
+      3681.871  studio hears bob's repair 1: cancels its answer
+
+    Delivered 3 packets to 3 receivers, and finished at 3681.871 ms.
+
+    Packet  Asked                  Repaired  Recovered  Unnoticed ms  Delay ms: min   median      max
+         1  ann, ann, ann +3 more  bob               1       100.000        491.871  491.871  491.871
+         3  ann                    bob               1       176.360         90.205   90.205   90.205
+
+    Message   Sent  Duplicates  Link crossings  Drops
+    original     3           0              13      2
+    request      7           0              10      5
+    repair       2           0              10      0
+    status      14           0              70      0
+
+    Repairs that mended nobody: 0 of 2
+    Repair copies that reached a holder: 4 of 6
+
+    """
+  with_tool(() => {
+    expect run_command("- --trace", input: small_campus + script) == CommandResult { stdout }
+  })
+}
+
+test "a limit that's shorter than an answer takes causes retries" with scenarios {
+  input = """
+    source studio
+    ask within 35ms
+    receiver ann under studio 40ms
+    send 2 every 100ms from 3s
+    drop original 1 from studio to ann
+    """
+  stdout = """
+      3000.000  studio sends original 1
+      3000.000  studio loses studio's original 1 on the link to ann
+      3100.000  studio sends original 2
+      3140.000  ann hears studio's original 2: misses 1, and will ask at 3175.000
+      3175.000  ann sends request 1
+      3210.000  ann sends request 1
+      3215.000  studio hears ann's request 1: will answer at 3275.817
+      3245.000  ann sends request 1
+      3275.817  studio sends repair 1
+      3280.000  ann sends request 1
+      3315.000  ann sends request 1
+      3315.817  ann hears studio's repair 1: recovers it
+
+    Delivered 2 packets to 1 receiver, and finished at 3355.000 ms.
+
+    Packet  Asked                  Repaired  Recovered  Unnoticed ms  Delay ms: min   median      max
+         1  ann, ann, ann +2 more  studio            1       100.000        175.817  175.817  175.817
+
+    Message   Sent  Duplicates  Link crossings  Drops
+    original     2           0               1      1
+    request      5           0               5      0
+    repair       1           0               1      0
+    status       7           0               7      0
+
+    Repairs that mended nobody: 0 of 1
+    Repair copies that reached a holder: 0 of 1
+
+    """
+  with_tool(() => {
+    expect run_command("- --trace", input: input) == CommandResult { stdout }
+  })
+}
+
+test "the shortest limit brings a request every millisecond" with scenarios {
+  input = """
+    source studio
+    ask within 1ms
+    receiver ann under studio 40ms
+    send 2 every 100ms from 3s
+    drop original 1 from studio to ann
+    """
+  stdout = """
+      3000.000  studio sends original 1
+      3000.000  studio loses studio's original 1 on the link to ann
+      3100.000  studio sends original 2
+      3140.000  ann hears studio's original 2: misses 1, and will ask at 3141.000
+      3141.000  ann sends request 1
+      3142.000  ann sends request 1
+      3143.000  ann sends request 1
+
+    Sent 2 packets to 1 receiver, and stopped unfinished at 3143.500 ms.
+
+    Packet  Asked          Repaired  Recovered  Unnoticed ms  Delay ms: min  median  max
+         1  ann, ann, ann  -                 0
+
+    Packet 1 hasn't reached ann.
+
+    Message   Sent  Duplicates  Link crossings  Drops
+    original     2           0               1      1
+    request      3           0               3      0
+    repair       0           0               0      0
+    status       6           0               6      0
+
+    """
+  with_tool(() => {
+    expect run_command("- --trace --until 3143.5ms", input: input)
+      == CommandResult { stdout, exit_code: 1 }
+  })
+}
+
+test "a bad limit exits with 2" with scenarios {
+  (lines, message) = each(
+    ("ask within 999us", "line 8: expected at least 1ms, but found '999us'"),
+    ("ask within 1s\nzone lab\nask within 1s", "line 10: there's already an 'ask' line"),
+  )
+  with_tool(() => {
+    expect run_command("-", input: small_campus + lines)
+      == CommandResult { exit_code: 2, stderr: "mend: {message}\n" }
+  })
+}

@@ -3,6 +3,7 @@
 import time
 import ./losses { Extent, Kind, PacketRange, Rule }
 import ./protocol/messages { NodeId, Packet, Time, Zone, end_of_time }
+import ./protocol/requests { AskLimit }
 import ./tree { Role, Tree, source }
 
 pub type Interval = Duration where it > 0s
@@ -13,6 +14,7 @@ pub data Scenario {
   packet_interval: Interval,
   start: Time,  // When the first packet is sent.
   status_interval: Interval,
+  ask_limit: AskLimit?,
   rules: List<Rule>,
 }
 
@@ -49,6 +51,7 @@ type Draft {
   tree: Tree? = none,
   stream: Stream? = none,
   status_interval: Interval? = none,
+  ask_limit: AskLimit? = none,
   rules: List<Rule> = [],
   zone_lines: Map<Zone, Int> = Map(),
 }
@@ -79,7 +82,11 @@ fn Draft.read_statement(edit self, edit words: Words, line_number: Int) {
       words.require_word("every")
       @status_interval = parse_interval(words.next("an interval"))
     }
-    other => fail unexpected(other, "router, receiver, receivers, zone, send, status or drop")
+    "ask" => {
+      if @ask_limit is not none { fail Mistake { message: "there's already an 'ask' line" } }
+      @ask_limit = read_ask_limit(edit words)
+    }
+    other => fail unexpected(other, "router, receiver, receivers, zone, send, status, ask or drop")
   }
 
   words.require_end()
@@ -112,6 +119,7 @@ fn Draft.finish(self) -> Scenario {
     packet_interval: stream.interval,
     start,
     status_interval,
+    ask_limit: @ask_limit,
     rules: @rules,
   }
 }
@@ -163,6 +171,13 @@ fn read_stream(edit words: Words) -> Stream {
   interval = parse_interval(words.next("an interval"))
   start: Time? = if words.accept("from") { parse_time(words.next("a time")) } else { none }
   Stream { count, interval, start }
+}
+
+// within TIME
+fn read_ask_limit(edit words: Words) -> AskLimit {
+  words.require_word("within")
+  word = words.next("a time")
+  AskLimit.of(parse_time(word)) else fail unexpected(word, "at least 1ms")
 }
 
 // KIND [PACKET[..PACKET]] from SITE to SITE [times COUNT | during TIME..TIME]

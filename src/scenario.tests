@@ -5,7 +5,7 @@ test "a scenario is read, with its comments and defaults" {
   expect read.tree.sites.map(site => site.role) == [:member, :router, :member]
   expect read.tree.sites[1].links.map(link => (link.to, link.delay)) == [(0, 10ms), (2, 5ms)]
   expect read.packet_count == 4 and read.packet_interval == 50ms
-  expect read.status_interval == 1s and read.start == 3s
+  expect read.status_interval == 1s and read.start == 3s and read.ask_limit is none
 }
 
 test "the start follows the status interval, unless it's given" {
@@ -50,6 +50,29 @@ test "a bad zone is refused with its own line" {
   expect parse("{opening}{lines}\nsend 1 every 1s") fails InvalidScenario { line_number, message }
 }
 
+test "a limit on asking is any time from 1ms, anywhere after the source" {
+  (word, limit) = each(("1000us", 1ms), ("0.4s", 400ms), ("876000h", end_of_time))
+  expect parse("source s\nask within {word}\nsend 1 every 1s").ask_limit == limit
+  expect parse("{opening}send 1 every 1s\nask within {word}  # soon").ask_limit == limit
+  expect parse("ask within {word}\n{opening}") fails InvalidScenario { line_number: 1, .. }
+}
+
+test "a bad limit is refused with its own line" {
+  wanted = "a time such as 20ms or 1.5s, of at most 100 years"
+  (lines, line_number, message) = each(
+    ("ask within 1s\n\nask within 1s", 6, "there's already an 'ask' line"),
+    ("ask", 4, "expected 'within', but the line ends"),
+    ("ask every 1s", 4, "expected 'within', but found 'every'"),
+    ("ask within", 4, "expected a time, but the line ends"),
+    ("ask within 500", 4, "expected {wanted}, but found '500'"),
+    ("ask within -1s", 4, "expected {wanted}, but found '-1s'"),
+    ("ask within 1s 2s", 4, "expected the end of the line, but found '2s'"),
+    ("ask within 999us", 4, "expected at least 1ms, but found '999us'"),
+    ("ask within 0s", 4, "expected at least 1ms, but found '0s'"),
+  )
+  expect parse("{opening}{lines}\nsend 1 every 1s") fails InvalidScenario { line_number, message }
+}
+
 test "each form of a loss rule is read" {
   plain = Rule { line_number: 4, from: 1, to: 2 }
   (line, rule) = each(
@@ -81,7 +104,7 @@ test "a mistake is reported with its line" {
     ),
     (
       "listen",
-      "expected router, receiver, receivers, zone, send, status or drop, but found 'listen'",
+      "expected router, receiver, receivers, zone, send, status, ask or drop, but found 'listen'",
     ),
     ("drop original 1 from s to a", "no link joins 's' and 'a'"),
     ("drop original 3..2 from s to r", "the range '3..2' runs backward"),
@@ -127,7 +150,7 @@ test "the last packet may be sent at 100 years, and no later" {
 
 test "a damaged scenario is read or refused, with no panic" (position: u8, new_byte: u8?) {
   text = "{opening}receivers 2 h under a 1ms..2ms\nsend 2 every 1s from 1s\n"
-    + "drop all 1..2 from s to r during 1s..2s\nzone a"
+    + "drop all 1..2 from s to r during 1s..2s\nzone a\nask within 5ms"
   var damaged = copy text.bytes
   index = Int(position) % damaged.size
   if new_byte is some(byte) { damaged[index] = byte } else { damaged.truncate(index) }

@@ -121,7 +121,7 @@ fn World.new(plan: Scenario, seed: Int) -> World {
       :member => {
         var rng = random.stream(seed, id)
         world.schedule(rng.below(plan.status_interval.micros()) * 1us, id, :send_status)
-        world.nodes.push(Node(id, plan.tree.zones_around(id), rng))
+        world.nodes.push(Node(id, plan.tree.zones_around(id), rng, plan.ask_limit))
       }
     }
   }
