@@ -49,8 +49,15 @@ pub fn zoned_scenario(seed: Int) -> Scenario {
 }
 
 // A test that calls this runs twice, without zones and with them.
-pub fn each_scenario(seed: Int) -> Scenario {
+pub fn each_zoning(seed: Int) -> Scenario {
   if each(false, true) { zoned_scenario(seed) } else { random_scenario(seed) }
+}
+
+// And with this, each of those runs without a limit on asking and with one.
+pub fn each_scenario(seed: Int) -> Scenario {
+  var plan = each_zoning(seed), rng = random.stream(seed, 2)
+  if each(false, true) { plan.ask_limit = rng.between(5, 30).pow(2) * 1ms }
+  plan
 }
 
 // A site is in a zone if its way to the source passes the zone's top.

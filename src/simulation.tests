@@ -1,6 +1,7 @@
 import ./losses { Kind, Rule }
 import ./samples {
-  each_scenario, events_of, is_in, members_of, path_delay, random_scenario, zoned_scenario,
+  each_scenario, each_zoning, events_of, is_in, members_of, path_delay, random_scenario,
+  zoned_scenario,
 }
 
 fn senders(plan: Scenario, events: [Event], kind: Kind) -> List<Text> {
@@ -333,6 +334,71 @@ test "every timer goes off at the time that was last announced for it" (seed: u3
   }
 
   expect announced.is_empty()
+}
+
+// This only looks at what a member sent and heard, and not at the timers that it announced.
+test "a member that lacks a packet is never silent past its limit, unless others ask" (seed: u32) {
+  limit = each(4ms, 60ms, 500ms)
+  var ask_by = Map<(NodeId, Int), Time>()
+  for event in events_of(Scenario { ..each_zoning(seed), ask_limit: limit }, seed) {
+    expect ask_by.all((_, latest) => event.at <= latest)
+    if event.what is :reacted(reaction, _) and reaction.step is :noticed {
+      ask_by[(event.site, reaction.packet)] = event.at + limit
+    }
+
+    label = event.multicast.label
+    key: (NodeId, Int) = (event.site, label.packet else continue)
+    latest = ask_by.get(key) else continue
+    match event.what {
+      :sent => ask_by[key] = event.at + limit
+      :heard if label.kind is :request => ask_by[key] = max(event.at + limit, latest + 1us)
+      :heard => _ = ask_by.swap_remove(key)
+      else => {}
+    }
+  }
+
+  expect ask_by.is_empty()
+}
+
+test "a limit that's just beyond the reach of every timer changes nothing" (seed: u32) {
+  plan = each_zoning(seed)
+  events = events_of(plan, seed)
+  var since = Map<(NodeId, Packet?), Time>(), reach = 1ms
+  for event in events {
+    if event.what is :reacted(reaction, due) {
+      key: (NodeId, Packet?) = (event.site, reaction.packet)
+      if reaction.step is :noticed { since[key] = event.at }
+      if reaction.step is :noticed | :postponed | :received and since.get(key) is some(start) {
+        reach = max(reach, (due else event.at) - start)
+      }
+    }
+
+    if event.what is :sent and event.multicast.label.kind is :request {
+      edit start = since[(event.site, event.multicast.label.packet)]
+      reach = max(reach, event.at - start)
+      start = event.at
+    }
+  }
+
+  expect events_of(Scenario { ..plan, ask_limit: reach + 1us }, seed) == events
+}
+
+// Both timers are on their limits. Far only learns of the loss from packet 3, so near asks first.
+test "one request still mends a shared loss when the other timer is on its limit" (seed: u8) {
+  (script, askers) = each(("", "near"), ("drop repair from near to far", "near far"))
+  plan = scenario.parse("""
+    source s
+    receiver holder under s 100ms
+    receiver near under holder 5ms
+    receiver far under near 5ms
+    send 3 every 1ms
+    ask within 50ms
+    drop original 1 from holder to near
+    drop original 2 from near to far
+    {script}
+    """)
+  events = events_of(plan, seed).filter(event => event.multicast.label.packet == 1)
+  expect senders(plan, events, :request).join(" ") == askers
 }
 
 test "packets and statuses are sent on time" (seed: u32) {
