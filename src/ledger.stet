@@ -38,7 +38,7 @@ pub type Ledger {
   by_kind: List<Traffic>,  // Nearly every event counts here, so a Map would be slow.
   zone_crossings: Map<Zone, Int> = Map(),  // Only for declared zones.
   noticed_at: Map<(NodeId, Packet), Time> = Map(),
-  serials: Map<(NodeId, Kind, Packet), List<Int>> = Map(),  // Each member's utterances.
+  serials: Map<(NodeId, Kind, Packet), List<Int>> = Map(),  // Each member's, less its duplicates.
 }
 
 pub fn Ledger.new() -> Ledger { Ledger { by_kind: List.filled(Kind.all.size, Traffic {}) } }
@@ -90,12 +90,11 @@ fn Ledger.record_heard(edit self, event: Event) {
   if kind is :repair { @repair_copies += 1 }
 
   packet = event.multicast.label.packet else return
-  own_serials = @serials.get((event.site, kind, packet)) else return
-  for serial in reverse own_serials {
-    if serial < event.multicast.serial { break }
-    edit own = @histories[packet].utterances[serial]
-    if not own.is_duplicate { @by_kind[Int(kind)].duplicates += 1 }
-    own.is_duplicate = true
+  edit own_serials = @serials.get((event.site, kind, packet)) else return
+  while own_serials.last() is some(serial) and serial > event.multicast.serial {
+    @histories[packet].utterances[serial].is_duplicate = true
+    @by_kind[Int(kind)].duplicates += 1
+    _ = own_serials.pop()
   }
 }
 
