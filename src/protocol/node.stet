@@ -29,7 +29,7 @@ pub type Node {
 
 pub fn Node.new(id: NodeId, zones: Zones, rng: Rng, ask_limit: AskLimit? = none) -> Node {
   claim result.distances == Distances(id, zones)
-  claim result.highest() == 0
+  claim result.highest() == 0 and result.requester.limit == ask_limit
   claim result.requester.held_count() == 0 and result.repairer.pending_count() == 0
   claim every packet: Packet { not result.holds(packet) and result.due(packet) is none }
   claim every packet: Packet { result.repairer.last_repair(packet) is none }
@@ -66,6 +66,7 @@ pub fn Node.publish(edit self) -> Packet {
   claim every packet: Packet { @due(packet) == (old self).due(packet) }
   claim every packet: Packet { @requester.has_same_timer(old @requester, packet) }
   claim @distances == old @distances and identical(@repairer, old @repairer)
+  claim @requester.limit == old @requester.limit
 
   next = @highest() + 1
   @requester.receive(next)
@@ -116,10 +117,28 @@ pub fn Node.hear(edit self, sender: NodeId, message: Message, now: Time) -> List
     }
   }
 
-  // And not by a moment, nor without limit, but for a whole wait from now.
+  // And not by a moment, nor without end, but for a whole wait from now, or until its deadline.
   claim if message is :request(packet, _, zone) and not (old self).holds(packet) {
     asked = @distances.depth_of(zone)
-    @requester.has_held_back(old @requester, packet, asked, sender, now, @distances)
+    is_new = packet > (old self).highest()
+    @requester.has_held_back(old @requester, packet, asked, sender, now, @distances, is_new)
+  }
+
+  // However a loss is noticed, the member will ask within its limit.
+  claim @requester.limit == old @requester.limit
+  claim every packet: Packet {
+    if @requester.limit is some(limit) and packet > (old self).highest() {
+      (@due(packet) else now) <= now + limit
+    }
+  }
+
+  // Holding back can't leave it silent for longer than that after the request that it heard.
+  claim if message is :request(packet, _, _) and @requester.limit is some(limit) {
+    if (old @requester).deadline(packet) is some(before) {
+      @due(packet) is some(due)
+        and @requester.deadline(packet) is some(deadline)
+        and due <= deadline <= max(now + limit, before + 1us)
+    }
   }
 
   // Nothing sends a member back to a smaller zone.
@@ -241,6 +260,12 @@ pub fn Node.wake(edit self, packet: Packet, now: Time) -> Message? {
     (old @requester).depth(packet) is some(asked)
       and zone == @distances.zones[asked]
       and @requester.has_asked(old @requester, packet, asked, now, @distances)
+  }
+
+  // However wide that window is, it will ask again within its limit.
+  claim @requester.limit == old @requester.limit
+  claim if result is some(:request(_, _, _)) and @requester.limit is some(limit) {
+    @due(packet) is some(next) and next <= now + limit
   }
 
   // No zone strands a packet. The next request goes one zone farther, or to the whole group again.

@@ -84,6 +84,8 @@ pub spec fn Requester.held_count(self) -> Int {
 
 pub fn Requester.due(self, packet: Packet) -> Time? { @wants.get(packet)?.due }
 
+pub spec fn Requester.deadline(self, packet: Packet) -> Time? { (try @wants.get(packet)).deadline }
+
 // The zone that this member will ask next for a missing packet.
 pub spec fn Requester.depth(self, packet: Packet) -> Depth? { @wants.get(packet)?.depth }
 
@@ -141,11 +143,11 @@ pub fn Requester.postpone(
   require asked < @pacers.size, distances.zones.size == @pacers.size
 
   claim if (old self).due(packet) is not none {
-    @has_held_back(old self, packet, asked, asker, now, distances)
+    @has_held_back(old self, packet, asked, asker, now, distances, reveals_loss)
   }
 
   claim every other: Packet { other == packet or @has_same_timer(old self, other) }
-  claim @pacers.size == old @pacers.size
+  claim @pacers.size == old @pacers.size and @limit == old @limit
   claim @pacers[@smallest_zone()].spread == (old @pacers)[@smallest_zone()].spread
 
   edit want = @wants.get(packet) else return
@@ -254,7 +256,7 @@ pub spec fn Requester.has_noticed(self, packet: Packet, now: Time, distances: Di
     and want.backoff == 1
     and want.round_began is none
     and distances.span(depth) * 2 <= want.wait <= @longest_first_wait(depth, distances)
-    and want.due == now + want.wait
+    and @has_started(want, now)
 }
 
 // This member has just asked a zone, and will ask again after a wait from the next window.
@@ -271,12 +273,18 @@ pub spec fn Requester.has_asked(
   before.depth(packet) == asked
     and follows_request(want, before.wants.get(packet), asked, now)
     and shortest <= want.wait <= longest
-    and want.due == now + want.wait
+    and @has_started(want, now)
+}
+
+// The wait and the limit both run from now, and the timer is for whichever ends first.
+spec fn Requester.has_started(self, want: Want, now: Time) -> Bool {
+  limit = @limit else return want.deadline is none and want.due == now + want.wait
+  want.deadline == now + limit and want.due == now + min(want.wait, limit)
 }
 
 // Someone else has just asked, so a whole wait begins again. Within a round, or if this member has
 // moved beyond that zone, it's as long as the last one. Otherwise it's from the next window, unless
-// the last one was longer.
+// the last one was longer. Only the deadline can cut it short.
 pub spec fn Requester.has_held_back(
   self,
   before: Requester,
@@ -285,15 +293,20 @@ pub spec fn Requester.has_held_back(
   asker: NodeId,
   now: Time,
   distances: Distances,
+  reveals_loss: Bool,
 ) -> Bool {
   want = @wants.get(packet) else return false
   was = before.wants.get(packet)
   restart = now + want.wait
-  if not (restart <= want.due <= max(restart, was?.due else restart) + 1us) { return false }
+  if want.due < restart and want.due != want.deadline { return false }
+  if want.due > max(restart, was?.due else restart) + 1us { return false }
+  if want.deadline != @deadline_after_hearing(was, now, reveals_loss) { return false }
 
   if was is some(last) {
     is_same_round = last.round_began is some(began) and now - began <= distances.to(asker) * 2
-    if is_same_round or asked > last.depth { return want == Want { ..last, due: want.due } }
+    if is_same_round or asked > last.depth {
+      return want == Want { ..last, due: want.due, deadline: want.deadline }
+    }
   }
 
   // If the request itself revealed the loss, the last wait was a first one that had just been
@@ -302,6 +315,14 @@ pub spec fn Requester.has_held_back(
   (shortest, longest) = @next_window(asked, want.backoff, distances)
   follows_request(want, was, asked, now)
     and max(was?.wait else 0s, shortest) <= want.wait <= max(last_at_most, longest)
+}
+
+// A deadline only moves if there's no other way to postpone a timer that was already running.
+spec fn Requester.deadline_after_hearing(self, was: Want?, now: Time, reveals_loss: Bool) -> Time? {
+  limit = try @limit
+  last = was else return now + limit
+  if reveals_loss or last.due != last.deadline { return last.deadline }
+  max(now + limit, last.due + 1us)
 }
 
 spec fn Requester.longest_first_wait(self, depth: Depth, distances: Distances) -> Duration {
