@@ -49,6 +49,7 @@ zone ann                               # A recovery zone, of ann and everything 
 
 send 5 every 100ms from 3s             # Packets 1 to 5. Without `from`, after 3 status intervals.
 status every 1s                        # This is the default.
+ask within 500ms                       # Limits each wait to ask. By default there's no limit.
 
 drop original 2..3 from core to ann    # Loses each of these packets once.
 drop request from ann to core times 2  # Loses the first two requests for each packet.
@@ -93,6 +94,35 @@ west           5       20             625          5            63.017  109.614
 studio         1        1             212         25           188.981  188.981
 ```
 
+## A limit on asking
+
+Shared losses spread the timers out, so a listener that then loses a packet alone can wait long to
+ask. With `ask within TIME`, it asks within that time of noticing the loss, and again within that time
+of each request that it sends. The line may come once, anywhere after `source`, and its time is at
+least 1ms.
+
+In examples/alone.txt, the thousand listeners share twelve losses, and then home500 loses a packet.
+
+    tmp/mend examples/alone.txt
+    grep -v '^ask' examples/alone.txt | tmp/mend -
+
+| | With `ask within 500ms` | Without |
+|-|-:|-:|
+| Delay for home500's loss | 591 ms | 21,912 ms |
+| Requests in the whole run | 345 | 345 |
+
+Each packet has its own limit. Waits are drawn as usual, and one that would end past the limit ends
+exactly on it. With zones, that covers the four spans and the first wait together. Windows still
+double and adapt, and a holder's wait to answer has no limit.
+
+Hearing someone else ask still postpones a member's request, as far as its limit. If its timer is on
+the limit already, the limit starts again from the request that it heard. So a listener that shares a
+loss may stay silent for longer than the limit, while others are asking for it.
+
+**A limit that's shorter than an answer takes causes needless retries.** It also bunches the timers
+on the limit, so a crowd whose shared loss isn't mended by then may all ask at once. With `ask within
+100ms`, the example's twelfth loss draws 1,000 requests instead of 4.
+
 ## The rules that members follow
 
 They're in src/protocol/, starting from node.stet, and know nothing of the simulation. The members
@@ -107,6 +137,7 @@ goes to one zone around its sender.
 - **Moving outward.** When it asks its zone, or hears someone ask that or a wider one, it moves to the
   zone just outside. It waits 4 spans of the one that was asked, plus 2 to 4 of the new one. Once the
   whole group is asked, it stays there, and each round starts a wait from a window twice as long.
+- **Limiting.** If there's an `ask within` line, any of those waits ends on the limit at the latest.
 - **Answering.** Any holder waits 1 to 2 times its distance from the asker, and repairs the packet in
   the zone that was asked, unless it hears a repair first.
 - **Adapting.** Each zone's windows widen after a round with duplicates, and narrow after one without.
@@ -142,6 +173,10 @@ Proved of one member, for any messages to its zones in any order:
   that zone itself. The wait only restarts if it had left that zone, or if the request came within a
   round trip of the one that began the whole group's round. The timer ends up at most a microsecond
   past its old time or the end of that wait, whichever is later.
+- With a limit, those waits are drawn from the same windows, and one is only cut short to end exactly
+  on the limit. A timer is due within the limit of noticing the loss, and of each request that the
+  member sends. The limit only moves otherwise if a request is heard for a timer that was on it already.
+  It then ends one limit after that request, or a microsecond later than it did, whichever is later.
 - A holder that's asked sets a timer in the window for its distance from the asker. The exceptions
   are that an answer is pending already, which keeps its time and zone, or that it sent or heard a
   repair within a round trip. A repair only goes to the zone of the request that set its timer.
@@ -162,19 +197,20 @@ Proved of the formula for adapting: duplicates widen a window and their absence 
 most a factor of two and within fixed limits. The size of each step, numbering attempts, counting
 duplicates, judging a round slow and applying the formula are only tested, against a plain version.
 So a window's width is only proved to be from 1 to 1,000 distances. That duplicates die down is
-tested on a few trees, with and without zones.
+tested on a few trees, with and without zones, and with no limit.
 
-Also only tested, on generated trees that lose every kind of message, with and without zones:
+Also only tested, on generated trees that lose every kind of message, with and without zones and limits:
 
 - That a member is told of all of its zones, in order, and that a message reaches all of its zone.
 - The network's delays, its forwarding and its loss script, and that alarms go off on time.
+- That every member is given the scenario's limit, and that one which no timer reaches changes nothing.
 - That retries don't widen a window.
 - That a run goes on until nothing but statuses is in flight, and no longer.
 - Every figure and name in the report and in `--details`, against a plain retelling of the events.
 
 The scenario reader, `--trace`, the exit codes and that a seed repeats its run are tested by example.
-So is that a scenario without zones prints what it did before there were any, on a hundred trees. That
-it's no slower was measured by hand.
+So is that a scenario without zones, or without a limit, prints what it did before there were any, on
+a hundred trees each. That it's no slower was measured by hand.
 The proofs are about calls that return. Some indexes and counts are checked at run time instead, and
 a failed check would end the program.
 
@@ -189,6 +225,9 @@ the thousand lose 100 packets in a row, they send 16,000 requests, which take 80
 
 Every request is remembered for the report, and a near receiver asks often. One that's 50us from the
 source and goes unanswered for a simulated day takes 770 MB, so use `--until` with long outages.
+
+A short limit multiplies the requests. With `ask within 1ms`, one loss that the thousand share draws
+20,000 of them, which take 70 s and 450 MB.
 
 Statuses go everywhere, so zones don't make them cheaper. Deep nesting adds to their cost: a chain of
 a thousand receivers, each the top of a zone, takes 3 s and 180 MB, against 0.7 s and 45 MB.
