@@ -168,36 +168,44 @@ Proved of one member, for any messages to its zones in any order:
 - Each request that it sends moves it one zone outward, with a wait of four spans of the old zone plus
   one from the new zone's window. It never moves inward. After each request to the whole group, its
   wait lies in a window that's doubled once more, up to 64 times the first.
-- Hearing a request for a missing packet starts a whole new wait, which is no shorter than the last,
-  and makes the timer later (within a century). It moves on, or its window doubles, as if it had asked
-  that zone itself. The wait only restarts if it had left that zone, or if the request came within a
-  round trip of the one that began the whole group's round. The timer ends up at most a microsecond
-  past its old time or the end of that wait, whichever is later.
-- With a limit, those waits are drawn from the same windows, and one is only cut short to end exactly
-  on the limit. A timer is due within the limit of noticing the loss, and of each request that the
-  member sends. The limit only moves otherwise if a request is heard for a timer that was on it already.
-  It then ends one limit after that request, or a microsecond later than it did, whichever is later.
-- A holder that's asked sets a timer in the window for its distance from the asker. The exceptions
-  are that an answer is pending already, which keeps its time and zone, or that it sent or heard a
-  repair within a round trip. A repair only goes to the zone of the request that set its timer.
+- Hearing a request for a missing packet makes its own timer later. A new wait, no shorter than the
+  last, starts from then. It isn't added to what was left of the old one.
+- Hearing that request also moves it outward, or doubles its window, as if it had asked that zone
+  itself. Neither happens if it had already left that zone, or if the request came within a round trip
+  of the one that began the whole group's round.
+- With a limit, each of those waits is cut short if it would pass the limit, and then ends exactly on
+  it. The limit starts when the member notices the loss, and again with each request that it sends.
+- The limit also starts again if it hears a request while its timer is on the limit, and at no other
+  time. So asking within the limit is only proved of a member that hears nobody else ask for that packet.
+- A holder that's asked sets a timer in the window for its distance from the asker, unless it sent or
+  heard a repair, to any zone, within a round trip. An answer that's pending already keeps its time and
+  zone. A repair only goes to the zone of the request that set its timer.
 - Hearing a repair, to any zone, leaves it no answer or request pending for that packet.
-- No message moves or stops another packet's timer. The member tells its driver of every timer that
-  a message changes, and of each step that it takes, once.
+- No message moves or stops another packet's timer. The member tells the simulation of every timer
+  that a message changes, and of each step that it takes, once.
 - Only a status changes a distance, and only the sender's. An echo gives the exact distance on a
-  symmetric path, whatever the clocks read (within a century). A zone's farthest is the longest
-  measured to anyone whose status names that zone, and the whole group's is the longest of all.
+  symmetric path, whatever the clocks read. A zone's span is the longest distance measured to anyone
+  whose status names that zone, and the whole group's is the distance to the source.
 - Its adapting never stalls by waiting for a message that it has sent already, or has no timer for.
 
-Proved of the simulation: a run only counts as finished if every member holds every packet and nobody
-has an answer pending. It's only stopped unfinished at its time limit. That a run does finish, so
-that everyone gets everything, is only tested. A member only sends to zones that it's in, and no
-request or repair is heard outside its zone, or crosses or meets a `drop` line on a link that leaves it.
+The rules about postponing and exact distances assume that clocks stay within a century. A wait is
+only proved to lie in its window, and a window to be from 1 to 1,000 distances wide before doubling.
+That waits are spread at random, and that a limit leaves the window and the draw alone, are only
+tested. Nothing is proved about how soon a packet is recovered, even with a limit.
+
+Proved of the simulation:
+
+- A run only counts as finished if every member holds every packet and nobody has an answer pending.
+  It's only stopped unfinished at `--until`, or after 100 years. That a run does finish, so that
+  everyone gets everything, is only tested.
+- A member only sends to zones that it's in. No request or repair is heard outside its zone, crosses a
+  link that leaves the zone, or counts toward a `drop` line on such a link.
 
 Proved of the formula for adapting: duplicates widen a window and their absence narrows it, by at
-most a factor of two and within fixed limits. The size of each step, numbering attempts, counting
+most a factor of two and within those bounds. The size of each step, numbering attempts, counting
 duplicates, judging a round slow and applying the formula are only tested, against a plain version.
-So a window's width is only proved to be from 1 to 1,000 distances. That duplicates die down is
-tested on a few trees, with and without zones, and with no limit.
+That duplicates die down is tested on a few trees, with and without zones. With `ask within`, they
+may not die down.
 
 Also only tested, on generated trees that lose every kind of message, with and without zones and limits:
 
