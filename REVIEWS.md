@@ -81,3 +81,85 @@
 
 NOTES.md says that the report doesn't call a retry a duplicate. It does when two members' retries
 cross, which is fair, and is what README.md says. Only the note's wording is too broad.
+
+## 2027-01-08, at 1303549, a second look
+
+**One bug was found,** in how the timers adapt. Every packet still arrives. Three gaps follow it.
+
+### Bug: duplicates after a packet's first round of requests narrow the window, and so they grow
+
+    source s
+    receiver near under s 10ms
+    router hub under near 1ms
+    receivers 100 h under hub 100ms
+    send 200 every 20s
+    drop original from s to near
+    drop repair from near to hub
+
+Everyone loses each packet. near asks first, and the hundred hold back. The repair mends near and is
+lost below it, so most of the hundred then ask together. There's no zone, limit or burst. No request is
+lost, so each of the hundred hears all of those duplicates.
+
+**The right answer** is that their windows widen, and the duplicates die down to a few for each loss.
+SPEC.md says that "timers adapt to the duplicates observed", rule 6 in NOTES.md that "duplicates spread
+the timers out", and README.md that windows "widen after a round with duplicates". That a retry isn't a
+duplicate doesn't excuse it: these requests cross one another, and the report calls them duplicates.
+
+**The program** narrows their windows to the minimum, as if there had been no duplicate, and leaves
+them there. Of its 18,240 requests, 17,840 are duplicates. Seeds 2 and 3 give much the same.
+
+| Packet | 1 | 2 | 3 | 6 | 200 |
+|-|-:|-:|-:|-:|-:|
+| Requests | 48 | 61 | 67 | 92 | 91 |
+| The hundred's longest first wait in `--trace`, in ms | 444 | 415 | 392 | 338 | 332 |
+
+With a thousand listeners (and `status every 20s`), the twentieth loss draws 897 requests, which is the
+flood that the program is meant to prevent. With `router near`, so that the hundred ask in the first
+round too, the requests do fall, from 140 to about 3 for each loss, and 907 in all.
+
+### For the owner to decide
+In these too, duplicates die down late or never, with no `ask within` line. Each follows a written rule.
+
+1. **A quiet loss just before a noisy one stops the timers from ever spreading,** since a burst counts
+   as one round, and only its first packet is looked at.
+
+       { printf '%s\n' 'source s' 'receiver near under s 1ms' 'router hub under near 5ms' \
+           'receivers 100 h under hub 20ms' 'send 10100 every 20ms'
+         seq -f 'drop original %g from s to near' 50 50 10000
+         seq -f 'drop original %g from near to hub' 52 50 10002; } | tmp/mend -
+
+   After 200 such pairs, all 100 listeners ask for the second packet of each. That's 20,157 requests,
+   against 523 without the first `seq`. Should duplicates for any packet of a burst count?
+
+2. **One listener's frequent losses keep every holder answering another's,** since rounds without
+   duplicates narrow the same window faster than the rare ones with 99 widen it.
+
+       { printf '%s\n' 'source s' 'receiver near under s 1ms' 'router hub under s 100ms' \
+           'receivers 100 h under hub 1ms' 'send 1001 every 2s'
+         seq 1000 | sed '/0$/d; s/.*/drop original & from s to near/'
+         seq -f 'drop original %g from hub to h1' 10 10 1000; } | tmp/mend -
+
+   h1's hundredth loss draws 99 repairs, against 4 without near's losses. Should a holder narrow its
+   window for a round that a far nearer holder answered?
+
+3. **One distant listener that loses nothing slows everyone's adapting,** since a round lasts for a
+   round trip to the farthest member.
+
+       { sed 's/every 1s/every 100ms/' examples/thousand.txt
+         echo 'receiver far under studio 300ms'; } | tmp/mend -
+
+   The twelfth loss draws 41 requests and the run 1,106, against 4 and 344 without far. Is that acceptable?
+
+### What was tried
+The first review checked short runs event by event, so this one looked at long runs and at the command.
+- Whether duplicates die down over 150 to 1,000 repeated losses, on 3,000 generated trees with and
+  without zones, and about 75 that were made by hand. Three of the generated ones kept over five
+  duplicates for each loss, and the bug's input is cut down from the worst.
+- 2,000 generated scenarios, each written in two ways: other units, lines moved, defaults spelled out,
+  and ranges and `all` split into single lines. Both printed the same, and `--trace` changed no report.
+- The scenario through links, a broken link, a loop of links, a named pipe, a slow pipe, odd file names,
+  a folder, and twice over. Closed input, a full disk, and about 25 odd options. None went wrong.
+- No receivers, links of years, a chain of 200,000 routers, 100,000 routers side by side, an hour's
+  outage, a link that fails 40,000 times, and half a million packets missing at `--until`. Each took 5 s
+  or less. Ten minutes with every original and repair lost took 25 s and 1.4 GB. A link that's down for
+  100 years was stopped by hand after 150 s. README.md warns of long outages.
