@@ -60,6 +60,19 @@ pub fn each_scenario(seed: Int) -> Scenario {
   plan
 }
 
+// One of those with a longer stream, in which the links keep losing packets, so that windows adapt.
+pub fn each_long_scenario(seed: Int) -> Scenario {
+  var plan = Scenario { ..each_scenario(seed), packet_count: 30 }, rng = random.stream(seed, 3)
+  for packet in 7..=plan.packet_count {
+    to = rng.between(1, plan.tree.sites.size - 1)
+    from = plan.tree.sites[to].links[0].to
+    lost = losses.PacketRange { first: packet, last: packet }
+    plan.rules.push(losses.Rule { ..plan.rules[0], from, to, packets: lost })
+  }
+
+  plan
+}
+
 // A site is in a zone if its way to the source passes the zone's top.
 pub fn is_in(plan: Scenario, site: NodeId, zone: Zone) -> Bool {
   path_delay(plan, site, 0) == path_delay(plan, site, zone) + path_delay(plan, zone, 0)

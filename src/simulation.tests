@@ -1,7 +1,7 @@
 import ./losses { Kind, Rule }
 import ./samples {
-  each_scenario, each_zoning, events_of, is_in, members_of, path_delay, random_scenario,
-  zoned_scenario,
+  each_long_scenario, each_scenario, each_zoning, events_of, is_in, members_of, path_delay,
+  random_scenario, zoned_scenario,
 }
 
 fn senders(plan: Scenario, events: [Event], kind: Kind) -> List<Text> {
@@ -269,6 +269,17 @@ test "a window only widens for messages that really crossed, by an eighth for ea
       ] {
         expect F64(spread) <= at_first * (9.0 / 8.0).powi(crossings_heard(events, id, kind, zone))
       }
+    }
+  }
+}
+
+test "the source answers after one to two distances, whatever was lost before" (seed: u32) {
+  // Every distance has been measured before the stream starts.
+  plan = Scenario { ..each_long_scenario(seed), start: 80s, status_interval: 2s }
+  for event in events_of(plan, seed) {
+    if event.site == source and event.what is :reacted(Reaction { step: :offered, .. }, due) {
+      distance = path_delay(plan, source, event.multicast.sender)
+      expect due is some(at) and distance <= at - event.at <= distance * 2
     }
   }
 }

@@ -30,6 +30,9 @@ pub fn Distances.new(own_id: NodeId, zones: Zones) -> Distances {
   Distances { own_id, zones, longest: List.filled(zones.size, none) }
 }
 
+// Whether this member is the source, after which the whole group's zone is named.
+pub fn Distances.is_source(self) -> Bool { @own_id == @zones[whole_group] }
+
 pub fn Distances.depth_of(self, zone: Zone) -> Depth {
   claim result < @zones.size and @zones[result] == zone
 

@@ -157,6 +157,13 @@ pub fn Node.hear(edit self, sender: NodeId, message: Message, now: Time) -> List
     @repairer.has_offered(old @repairer, packet, asked, now, @distances.to(sender))
   }
 
+  // The source may be the only holder, so it's prompt whatever it has heard before.
+  claim if message is :request(packet, _, _) and @distances.is_source() {
+    if (old @repairer).due(packet) is none and @repairer.due(packet) is some(due) {
+      due <= now + @distances.to(sender) * 2
+    }
+  }
+
   // Nothing else starts an answer, or changes its zone.
   claim every packet: Packet {
     if not message.requests(packet) and not message.repairs(packet) {
