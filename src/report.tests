@@ -50,9 +50,14 @@ test "every word of the report agrees with a plain retelling, wherever the run s
 }
 
 // A digest of all that's printed for a hundred scenarios.
-fn printed_digest(scenario_for: fn(Int) -> Scenario fails InvalidScenario) -> Text {
+fn printed_digest(
+  scenario_for: fn(Int) -> Scenario fails InvalidScenario,
+  left_out: [Int] = [],
+) -> Text {
   var printed = ""
   for seed in 1..=100 {
+    if left_out.has(seed) { continue }
+
     plan = scenario_for(seed)
     var records = Ledger()
     outcome = simulation.run(plan, seed, 1h, event => {
@@ -67,14 +72,27 @@ fn printed_digest(scenario_for: fn(Int) -> Scenario fails InvalidScenario) -> Te
   codec.hex(sha256.sha256(printed))
 }
 
-// The digest is from the program as it was before there were zones.
-test "scenarios without zones print exactly what they always have" {
+// The first digest is from the program as it was before there were zones. It leaves out the seeds
+// whose windows adapt differently under today's rules, so only the second pins those.
+test "scenarios without zones print what they always have, unless a window adapts differently" {
+  changed = [
+    4, 7, 8, 9, 14, 17, 18, 24, 28, 30, 33, 34, 35, 37, 39, 41, 42, 45, 46, 49, 50, 54, 56, 57, 58,
+    59, 64, 65, 69, 70, 71, 75, 77, 78, 79, 81, 86, 89, 91, 92, 97, 98, 99, 100,
+  ]
+  expect printed_digest(samples.random_scenario, left_out: changed)
+    == "9c5d4d20d535b25b75eada2456e1e3d4e1c595c1fa1cf41e11e68c8b364f013b"
   expect printed_digest(samples.random_scenario)
     == "3a400af7f864c41f51b7ba7e357a3b66186feae9822476410db31060d0d0a3b9"
 }
 
-// And this one is from before there was an `ask within` line.
-test "scenarios with zones and no limit print exactly what they always have" {
+// And here the first is from before there was an `ask within` line.
+test "scenarios with zones print what they always have, unless a window adapts differently" {
+  changed = [
+    4, 9, 14, 17, 18, 24, 33, 34, 35, 37, 38, 39, 41, 42, 48, 49, 50, 54, 56, 57, 58, 65, 66, 69,
+    70, 71, 75, 76, 77, 78, 79, 86, 88, 91, 92, 98, 99,
+  ]
+  expect printed_digest(samples.zoned_scenario, left_out: changed)
+    == "08e58e3c38e6e4fead40ffde7f923610cfed110bcd364728032371f6548cf7fc"
   expect printed_digest(samples.zoned_scenario)
     == "dd7fa130f271248743085e490341aa0587a24732e541a03d6b5a9f4454e10535"
 }
