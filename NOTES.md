@@ -14,17 +14,19 @@
 4. A lost final packet is noticed as soon as a status message reveals its number.
 5. Nobody repairs a packet that they never received, or asks for one that they have.
 6. Duplicates spread the timers out, and rounds without any draw them in again, in every zone. A limit
-   shortens the waits that are drawn, and never the window that they're drawn from.
+   shortens the waits that are drawn, and never the window that they're drawn from. The source's
+   window for answering never adapts.
 7. The report tells what happened, and the same scenario and seed give the same report.
 8. No request or repair leaves its zone, and a repair goes only to a zone that its sender heard asked.
 9. Zones never strand a packet: a member that still lacks it moves outward with each request, and
    then keeps asking the whole group.
 10. A scenario without zones or a limit prints exactly what it did before there were zones, for every
-    seed, and is no slower.
+    seed, except where today's rules for adapting differ. It's no slower.
 11. With `ask within`, a listener that loses a packet alone asks within the limit, and goes on asking
     at least that often until it arrives.
-12. A scenario without `ask within`, or with a limit that no timer reaches, prints exactly what it did
-    before there were limits, for every seed.
+12. A scenario without `ask within` prints exactly what it did before there were limits, for every
+    seed, with the same exception. A limit that no timer reaches changes nothing.
+13. The source never waits longer than twice its distance from the asker to answer.
 
 ## Other rules that a user would notice
 - A scenario has exactly one source, and nobody joins or leaves.

@@ -23,6 +23,9 @@ pub type Node {
   rng: Rng,
 }
   claim @requester.pacers.size == @repairer.pacers.size == @distances.zones.size
+  claim every pacer in @repairer.pacers {
+    pacer.role == if @distances.is_source() { :source } else { :holder }
+  }
 
   // Nobody is waiting to repair a packet that they don't have.
   claim every packet: Packet { @repairer.due(packet) is none or @requester.holds(packet) }
@@ -34,10 +37,11 @@ pub fn Node.new(id: NodeId, zones: Zones, rng: Rng, ask_limit: AskLimit? = none)
   claim every packet: Packet { not result.holds(packet) and result.due(packet) is none }
   claim every packet: Packet { result.repairer.last_repair(packet) is none }
 
+  distances = Distances(id, zones)
   Node {
-    distances: Distances(id, zones),
+    distances,
     requester: Requester(zones.size, ask_limit),
-    repairer: Repairer(zones.size),
+    repairer: Repairer(zones.size, if distances.is_source() { :source } else { :holder }),
     rng,
   }
 }

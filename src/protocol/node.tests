@@ -78,9 +78,10 @@ test "a duplicate request widens the window, even if the repair overtook it" (is
 }
 
 // Member 1 hears from members 0, 2 and 3. Times and distances are round numbers, so that ties
-// occur. If there are zones, member 2 shares both of them, and member 3 the outer one.
+// occur. If there are zones, member 2 shares both of them, and member 3 the outer one. If the
+// whole group is zone 1, then member 1 is the source.
 test "each zone's windows adapt as a plain version's do, whatever is heard and sent" (seed: u32) {
-  zones: List<Size> = if each(false, true) { [0, 10, 11] } else { [0] }
+  zones: List<Size> = each([0], [0, 10, 11], [1])
   smallest = zones.size - 1
   var rng = random.new(seed), zone_rng = random.stream(seed, 1)
   var node = Node(1, zones, random.new(seed), if each(false, true) { 60ms } else { none })
@@ -101,7 +102,7 @@ test "each zone's windows adapt as a plain version's do, whatever is heard and s
       expect zone == zones[depth] and attempt == window.next_attempt(known)
       window.note(known, attempt, now, none)
       if sent is :request(_, _, _) and depth > 0 {
-        depths[known] = join(edit requests, depth - 1, known, now, distances[0], longest)
+        depths[known] = join(edit requests, depth - 1, known, now, distances[zones[0]], longest)
       }
     }
 
@@ -126,7 +127,7 @@ test "each zone's windows adapt as a plain version's do, whatever is heard and s
       match reaction.step {
         :noticed => {
           missed = reaction.packet
-          depths[missed] = join(edit requests, smallest, missed, now, distances[0], longest)
+          depths[missed] = join(edit requests, smallest, missed, now, distances[zones[0]], longest)
         }
         :received => for edit window in requests { window.end(reaction.packet) }
         :offered => {
@@ -135,7 +136,7 @@ test "each zone's windows adapt as a plain version's do, whatever is heard and s
         }
         :postponed => if depth < depths[packet] {
           requests[depths[packet]].end(packet)
-          depths[packet] = join(edit requests, depth, packet, now, distances[0], longest)
+          depths[packet] = join(edit requests, depth, packet, now, distances[zones[0]], longest)
         }
         :canceled => has_canceled = true
       }
@@ -144,14 +145,15 @@ test "each zone's windows adapt as a plain version's do, whatever is heard and s
     if message is :request(_, _, _) {
       requests[depth].note(packet, attempt, now, distances[sender])
       if not node.holds(packet) and depths[packet] == depth and depth > 0 {
-        depths[packet] = join(edit requests, depth - 1, packet, now, distances[0], longest)
+        depths[packet] = join(edit requests, depth - 1, packet, now, distances[zones[0]], longest)
       }
     }
 
     if message is :repair(_, _, _) { repairs[depth].note(packet, attempt, now, distances[sender]) }
     if has_canceled { repairs[depths[packet]].end(packet) }
     expect node.requester.pacers.map(pacer => Int(pacer.spread)) == requests.map(one => one.spread)
-    expect node.repairer.pacers.map(pacer => Int(pacer.spread)) == repairs.map(one => one.spread)
+    expect node.repairer.pacers.map(pacer => Int(pacer.spread))
+      == if zones == [1] { [100] } else { repairs.map(one => one.spread) }
   }
 }
 

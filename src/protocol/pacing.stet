@@ -12,12 +12,17 @@ const max_spread = 100_000  // Wide enough to separate a thousand members at the
 // The part of a wait that isn't random, in distances. It's what lets nearer members go first.
 pub type Lead = Int where 1 <= it <= 2
 
+// Whose waits a Pacer times. The source's answers never adapt, since it may be the only holder, and
+// the duplicates among other holders mustn't delay it then.
+pub type Role = asker | holder | source
+
 const duplicates_to_double = 8
 const slow_distances = 8  // A round is slow if nobody has spoken after this many distances.
 
 pub type Pacer {
   pub readonly lead: Lead,
   pub readonly spread: Spread,
+  pub readonly role: Role,
   trial: Trial? = none,
   attempts: Map<Packet, Attempt> = Map(),  // The highest that has been sent or heard.
 }
@@ -29,7 +34,9 @@ type Trial { packet: Packet, slow_after: Time, first: Opening? = none, duplicate
 // The first message of a round that this member sent or heard.
 type Opening { at: Time, attempt: Attempt }
 
-pub fn Pacer.new(lead: Lead, spread: Spread) -> Pacer { Pacer { lead, spread } }
+pub fn Pacer.new(lead: Lead, spread: Spread, role: Role = :asker) -> Pacer {
+  Pacer { lead, spread, role }
+}
 
 // The packet on trial, if nobody has spoken in its round yet. No other trial begins meanwhile.
 pub spec fn Pacer.waiting_on(self) -> Packet? {
@@ -70,7 +77,9 @@ pub fn Pacer.begin_round(
   if @trial is some(trial) {
     first = trial.first else return
     if crossed_in_flight(first.at, now, farthest) { return }
-    @spread = adapted(@spread, trial.duplicates, was_slow: first.at > trial.slow_after)
+    if @role is not :source {
+      @spread = adapted(@spread, trial.duplicates, was_slow: first.at > trial.slow_after)
+    }
   }
 
   @trial = Trial { packet, slow_after: now + distance * slow_distances }

@@ -2,7 +2,7 @@
 import random { Rng }
 import ./distances { Distance, Distances, crossed_in_flight }
 import ./messages { Attempt, Depth, NodeId, Packet, Time }
-import ./pacing { Pacer }
+import ./pacing { Pacer, Role }
 
 // An answer waits from 1 to 2 times the distance to the asker, until the spread adapts.
 const lead = 1
@@ -17,6 +17,7 @@ pub type Repairer {
   pub readonly pacers: List<Pacer>,        // By depth.
 }
   claim every pacer in @pacers { pacer.lead == lead }
+  claim every pacer in @pacers { pacer.role is not :source or pacer.spread == first_spread }
   claim every _, answer in @pending { answer.depth < @pacers.size }
 
   // A pacer only waits for a repair that's still to come, or it could stop adapting for good.
@@ -24,8 +25,8 @@ pub type Repairer {
     if pacer.waiting_on() is some(packet) { @pending.get(packet)?.depth == depth }
   }
 
-pub fn Repairer.new(zone_count: Size) -> Repairer {
-  Repairer { pacers: List.filled(zone_count, Pacer(lead, first_spread)) }
+pub fn Repairer.new(zone_count: Size, role: Role = :holder) -> Repairer {
+  Repairer { pacers: List.filled(zone_count, Pacer(lead, first_spread, role)) }
 }
 
 pub fn Repairer.answer(self, packet: Packet) -> Answer? { @pending.get(packet) }
