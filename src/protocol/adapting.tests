@@ -1,15 +1,23 @@
 // A plain version of how a member's windows adapt, written from README.md and NOTES.md. It sees
 // only what the member hears and says, and shares no code with it.
 import ./messages { Attempt, Packet, Time }
+import ./pacing { Role }
 
 // A request or a repair. One that the member sent itself came from no distance.
 data Said { packet: Packet, attempt: Attempt, at: Time, distance: Duration? }
 
 data Round { packet: Packet, began: Time, distance: Duration, said: List<Said> = [] }
 
-pub type PlainWindow { pub readonly spread: Int, round: Round? = none, history: List<Said> = [] }
+pub type PlainWindow {
+  pub readonly spread: Int,
+  role: Role,
+  round: Round? = none,
+  history: List<Said> = [],
+}
 
-pub fn PlainWindow.new(spread: Int) -> PlainWindow { PlainWindow { spread } }
+pub fn PlainWindow.new(role: Role) -> PlainWindow {
+  PlainWindow { spread: if role is :asker { 200 } else { 100 }, role }
+}
 
 // The member has joined this zone's round for the packet, whose waits go by `distance`.
 pub fn PlainWindow.begin(
@@ -29,8 +37,12 @@ pub fn PlainWindow.begin(
         and said.at <= first.at + away + away
     )
     eighths = if duplicates > 8 { 8 } else { duplicates }
-    wanted = if duplicates > 0 {
+    wanted = if @role is :source {
+      100
+    } else if duplicates > 0 {
       @spread * (8 + eighths) / 8
+    } else if @role is :holder and first.at - last.began < last.distance {
+      @spread
     } else if first.at - last.began > last.distance * 8 {
       @spread / 2
     } else {

@@ -85,8 +85,8 @@ test "each zone's windows adapt as a plain version's do, whatever is heard and s
   smallest = zones.size - 1
   var rng = random.new(seed), zone_rng = random.stream(seed, 1)
   var node = Node(1, zones, random.new(seed), if each(false, true) { 60ms } else { none })
-  var requests = List.filled(zones.size, PlainWindow(200))
-  var repairs = List.filled(zones.size, PlainWindow(100))
+  var requests = List.filled(zones.size, PlainWindow(:asker))
+  var repairs = List.filled(zones.size, PlainWindow(if zones == [1] { :source } else { :holder }))
   var now = 0s, distances = [100ms; 4], longest = List<Duration?>.filled(zones.size, none)
 
   // The zone of each packet's timer.
@@ -152,8 +152,7 @@ test "each zone's windows adapt as a plain version's do, whatever is heard and s
     if message is :repair(_, _, _) { repairs[depth].note(packet, attempt, now, distances[sender]) }
     if has_canceled { repairs[depths[packet]].end(packet) }
     expect node.requester.pacers.map(pacer => Int(pacer.spread)) == requests.map(one => one.spread)
-    expect node.repairer.pacers.map(pacer => Int(pacer.spread))
-      == if zones == [1] { [100] } else { repairs.map(one => one.spread) }
+    expect node.repairer.pacers.map(pacer => Int(pacer.spread)) == repairs.map(one => one.spread)
   }
 }
 
