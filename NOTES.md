@@ -15,7 +15,7 @@
 5. Nobody repairs a packet that they never received, or asks for one that they have.
 6. Duplicates spread the timers out, and rounds without any draw them in again, in every zone. A limit
    shortens the waits that are drawn, and never the window that they're drawn from. The source's
-   window for answering never adapts.
+   window for answering never adapts, and a repair that beat a holder's shortest wait doesn't narrow its.
 7. The report tells what happened, and the same scenario and seed give the same report.
 8. No request or repair leaves its zone, and a repair goes only to a zone that its sender heard asked.
 9. Zones never strand a packet: a member that still lacks it moves outward with each request, and
@@ -59,6 +59,8 @@
   losses, so their count can differ from the report's where one sender missed another's message.
 - A round with no duplicates narrows the window by an eighth, or by half if nobody spoke for 8
   distances. A member adapts to the duplicates that it hears, even if it sent none of them.
+- With no duplicates, a holder's window stays as it is if the round's first repair came less than one
+  distance to the asker after the request. That and slowness are judged on a burst's first packet.
 - A `drop` rule looks at a message as it enters the link. `during` includes its start and not its
   end. Where rules overlap, the first that applies is used up. One that drops nothing is named on
   standard error. It counts a packet's messages together, whatever their zones, and never sees one at

@@ -77,9 +77,9 @@ listener, and then one is lost by the whole north wing.
 | Link crossings of requests and repairs | 2,637 | 8,480 |
 | Repair copies that reached a holder | 1,832 | 5,712 |
 | Delay for one listener's loss | 35 to 110 ms | 86 to 188 ms |
-| Delay for the loss above the north wing | 189 ms | 154 ms |
+| Delay for the loss above the north wing | 189 ms | 157 ms |
 
-So the zones save over two thirds of the recovery traffic. The loss above a zone costs 35 ms more,
+So the zones save over two thirds of the recovery traffic. The loss above a zone costs 32 ms more,
 since the wing first asks itself in vain, and each further zone that lacked the packet would add its
 own wait. More repairs are sent, 75 against 57, since each wing's timers have to adapt separately.
 
@@ -143,6 +143,7 @@ goes to one zone around its sender.
 - **Adapting.** Each zone's windows widen after a round with duplicates, and narrow after one without.
   Requests and repairs are numbered by attempt, so that a retry isn't taken for a duplicate.
 - **The source** may be the only holder, so its window for answering never adapts.
+- **Another holder** doesn't narrow its window if the repair came before it could have answered.
 
 ## Reading the report
 

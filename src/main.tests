@@ -468,7 +468,7 @@ test "zones save the traffic that README.md says, and delay a loss above one" wi
     with_zones = run_command("-", input: zoned).stdout
     without = run_command("-", input: zoned.replace("\nzone ", "\n# ")).stdout
     expect with_zones.contains("a holder: 1,832 of ") and without.contains("a holder: 5,712 of ")
-    expect with_zones.contains(" 188.981\n\n") and without.contains(" 154.156\n\n")
+    expect with_zones.contains(" 188.981\n\n") and without.contains(" 156.741\n\n")
   })
 }
 

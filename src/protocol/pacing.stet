@@ -29,7 +29,13 @@ pub type Pacer {
 
 // A round that shows how well the current spread works. There's one at a time, or else a burst of
 // losses, all timed with the same spread, would correct it many times over.
-type Trial { packet: Packet, slow_after: Time, first: Opening? = none, duplicates: Size = 0 }
+type Trial {
+  packet: Packet,
+  began: Time,
+  distance: Distance,
+  first: Opening? = none,
+  duplicates: Size = 0,
+}
 
 // The first message of a round that this member sent or heard.
 type Opening { at: Time, attempt: Attempt }
@@ -77,12 +83,10 @@ pub fn Pacer.begin_round(
   if @trial is some(trial) {
     first = trial.first else return
     if crossed_in_flight(first.at, now, farthest) { return }
-    if @role is not :source {
-      @spread = adapted(@spread, trial.duplicates, was_slow: first.at > trial.slow_after)
-    }
+    @spread = @spread_after(trial.duplicates, first.at - trial.began, trial.distance)
   }
 
-  @trial = Trial { packet, slow_after: now + distance * slow_distances }
+  @trial = Trial { packet, began: now, distance }
 }
 
 // Returns the number for the message that this member is sending.
@@ -120,6 +124,16 @@ pub fn Pacer.note_heard(
 // A round that ended before anyone spoke says nothing about the spread.
 pub fn Pacer.end_round(edit self, packet: Packet) {
   if @trial is some(trial) and trial.packet == packet and trial.first is none { @trial = none }
+}
+
+// The spread that follows a trial in which nobody spoke for as long as `silence`.
+fn Pacer.spread_after(self, duplicates: Size, silence: Duration, distance: Distance) -> Spread {
+  match @role {
+    :source => @spread
+    // A repair that came before this holder could have answered says nothing about its window.
+    :holder if duplicates == 0 and silence < distance * @lead => @spread
+    :holder | :asker => adapted(@spread, duplicates, was_slow: silence > distance * slow_distances)
+  }
 }
 
 fn adapted(spread: Spread, duplicates: Size, was_slow: Bool) -> Spread {

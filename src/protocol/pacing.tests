@@ -29,6 +29,12 @@ test "a slow round with no duplicates halves the spread" {
   expect pacer.next_spread() == 400
 }
 
+test "a lone request narrows the window for asking, however soon it comes" {
+  var pacer = Pacer(2, 800)
+  pacer.play(1, 0s, 1, after: 0ms)
+  expect pacer.next_spread() == 700
+}
+
 test "a message that crosses a member's own is a duplicate, and a retry isn't" {
   (heard_at, spread) = each((45ms, 900), (46ms, 700))
   var pacer = Pacer(2, 800)

@@ -61,6 +61,19 @@ test "a repair that crosses a member's own widens its window, and a later one do
   expect repairer.pacers[whole_group].spread == spread
 }
 
+test "a lone repair only narrows the window of a holder that could have answered by then" {
+  (heard_after, repairs, spread) = each((10ms - 1us, 1, 200), (10ms, 1, 175), (1ms, 2, 225))
+  var rng = random.new(1), repairer = Repairer(1)
+  for (packet, count) in [(7, 9), (8, repairs), (9, 0)] {
+    expect repairer.offer(packet, whole_group, 2, packet * 1s, uneven(), edit rng)
+    for _ in 0..count {
+      _ = repairer.stand_down(packet, 1, whole_group, packet * 1s + heard_after, 40ms)
+    }
+  }
+
+  expect repairer.pacers[whole_group].spread == spread
+}
+
 // The depths of the zones of `in_lab`.
 const campus: Depth = 1
 const lab: Depth = 2
