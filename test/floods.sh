@@ -194,3 +194,28 @@ status    20,714           0       2,112,720      0
 Repairs that mended nobody: 205 of 305
 Repair copies that reached a holder: 30,705 of 30,805
 END
+
+# The thousand hear near's request, and its repair only reaches them after their first limit.
+"$PROGRAM" - --seed 2 > out <<END
+source s
+receiver near under s 100ms
+receivers 1000 h under near 20ms
+send 2 every 1ms
+drop original 1 from s to near
+ask within 500ms
+END
+diff - out <<END
+Delivered 2 packets to 1,001 receivers, and finished at 3723.006 ms.
+
+Packet  Asked  Repaired  Recovered  Unnoticed ms  Delay ms: min   median      max
+     1  near   s             1,001         1.000        602.006  602.006  602.006
+
+Message    Sent  Duplicates  Link crossings  Drops
+original      2           0           1,001      1
+request       1           0           1,001      0
+repair        1           0           1,001      0
+status    3,737           0       3,719,737      0
+
+Repairs that mended nobody: 0 of 1
+Repair copies that reached a holder: 0 of 1,001
+END
