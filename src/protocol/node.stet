@@ -128,6 +128,11 @@ pub fn Node.hear(edit self, sender: NodeId, message: Message, now: Time) -> List
     @requester.has_held_back(old @requester, packet, asked, sender, now, @distances, is_new)
   }
 
+  // The request gets time to be answered, however little of the limit was left when it was heard.
+  claim if message is :request(packet, _, _) and @requester.wait(packet) is some(wait) {
+    @due(packet) is some(due) and due >= now + min(wait, @requester.limit else wait)
+  }
+
   // However a loss is noticed, the member will ask within its limit.
   claim @requester.limit == old @requester.limit
   claim every packet: Packet {

@@ -86,6 +86,9 @@ pub fn Requester.due(self, packet: Packet) -> Time? { @wants.get(packet)?.due }
 
 pub spec fn Requester.deadline(self, packet: Packet) -> Time? { (try @wants.get(packet)).deadline }
 
+// The length of a missing packet's wait, as it was drawn.
+pub spec fn Requester.wait(self, packet: Packet) -> Duration? { @wants.get(packet)?.wait }
+
 // The zone that this member will ask next for a missing packet.
 pub spec fn Requester.depth(self, packet: Packet) -> Depth? { @wants.get(packet)?.depth }
 
