@@ -1,11 +1,7 @@
 # Notes
 
 ## Open questions
-- `ask within` says that every receiver asks within the limit, and rule 2 that hearing a request
-  postpones its own. Both can't hold when a request is heard for a timer that's already on its limit.
-  There rule 2 is kept: the limit starts again from the request that was heard, as if the member had
-  sent it. So one that shares a loss can stay silent past its first limit, but only while it hears
-  others ask at least that often. Is that meant, or should it ask on the limit whatever it has heard?
+None.
 
 ## Rules that must always hold
 1. A receiver never gives up on a missing packet: until it arrives, a request for it is pending.
@@ -37,9 +33,9 @@
 - Only a request to the whole group doubles a wait, and only the first of a round. Others within a
   round trip of it just restart the wait, as does a request to a zone that the member has left.
 - A request's wait stops doubling at 64 times its first window, and the requests go on.
-- A request that's heard moves a timer that's short of its limit no further than that limit. If the
-  request itself reveals the loss, the limit runs from then. A timer that's on its limit gets a new
-  one, which ends at least a microsecond later. A wait that restarts has the length that was drawn.
+- Every request that's heard for a missing packet, to any zone, starts its limit again. The new limit
+  ends at least a microsecond after the old timer. If the request itself reveals the loss, the limit
+  runs from then. A wait that restarts has the length that was drawn.
 - A holder ignores a request that comes within a round trip of a repair, since the two may have
   crossed. If it was really a retry, or the repair's zone left the asker out, it has to try again.
 - A pending answer keeps its time and zone when another request comes. A repair to any zone cancels it.

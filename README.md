@@ -115,12 +115,11 @@ Each packet has its own limit. Waits are drawn as usual, and one that would end 
 exactly on it. With zones, that covers the four spans and the first wait together. Windows still
 double and adapt, and a holder's wait to answer has no limit.
 
-Hearing someone else ask still postpones a member's request, as far as its limit. If its timer is on
-the limit already, the limit starts again from the request that it heard. So a listener that shares a
-loss may stay silent for longer than the limit, while others are asking for it.
+Hearing someone else ask still postpones a member's request, and starts its limit again. So a listener
+that shares a loss may stay silent for as long as it hears others ask.
 
 **A limit that's shorter than an answer takes causes needless retries.** It also bunches the timers
-on the limit, so a crowd whose shared loss isn't mended by then may all ask at once. With `ask within
+on the limit, so a crowd that has heard no request by then may all ask at once. With `ask within
 100ms`, the example's twelfth loss draws 1,000 requests instead of 4.
 
 ## The rules that members follow
@@ -177,8 +176,9 @@ Proved of one member, for any messages to its zones in any order:
   of the one that began the whole group's round.
 - With a limit, each of those waits is cut short if it would pass the limit, and then ends exactly on
   it. The limit starts when the member notices the loss, and again with each request that it sends.
-- The limit also starts again if it hears a request while its timer is on the limit, and at no other
-  time. So asking within the limit is only proved of a member that hears nobody else ask for that packet.
+- The limit also starts again with each request that it hears for that packet, and at no other time.
+  It then holds back for its whole wait or the whole limit, whichever is shorter. So asking within the
+  limit is only proved of a member that hears nobody else ask for that packet.
 - A holder that's asked sets a timer in the window for its distance from the asker, unless it sent or
   heard a repair, to any zone, within a round trip. An answer that's pending already keeps its time and
   zone. A repair only goes to the zone of the request that set its timer.

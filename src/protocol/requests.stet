@@ -164,11 +164,9 @@ pub fn Requester.postpone(
     want.wait = max(want.wait, wait)
   }
 
-  // A timer that's on its deadline has to be postponed too, so the request that was heard stands in
-  // for this member's own, and the limit starts again. For a new loss, it has only just started.
-  if @limit is some(limit) and want.due == want.deadline and not reveals_loss {
-    want.deadline = max(now + limit, want.due + 1us)
-  }
+  // The request that was heard stands in for this member's own, so the limit starts again, with
+  // room to postpone the timer. For a new loss, it has only just started.
+  if @limit is some(limit) and not reveals_loss { want.deadline = max(now + limit, want.due + 1us) }
 
   // The wait starts again from now. Adding it to what's left would let a neighbor who asks often
   // put this request off without limit.
@@ -320,11 +318,11 @@ pub spec fn Requester.has_held_back(
     and max(was?.wait else 0s, shortest) <= want.wait <= max(last_at_most, longest)
 }
 
-// A deadline only moves if there's no other way to postpone a timer that was already running.
+// Every request starts the limit again, which then ends after a timer that was already running.
 spec fn Requester.deadline_after_hearing(self, was: Want?, now: Time, reveals_loss: Bool) -> Time? {
   limit = try @limit
   last = was else return now + limit
-  if reveals_loss or last.due != last.deadline { return last.deadline }
+  if reveals_loss { return last.deadline }
   max(now + limit, last.due + 1us)
 }
 

@@ -198,10 +198,10 @@ test "a limit shortens just the waits that pass it, and changes no draw or zone"
   }
 }
 
-test "a request that's heard postpones a timer as far as its limit" (seed: u8) {
-  var rng = random.new(seed), requester = missing_within(401ms, unmeasured, edit rng)
+test "a request that's heard postpones a timer as far as a new limit" (seed: u8) {
+  var rng = random.new(seed), requester = missing_within(400ms, unmeasured, edit rng)
   requester.postpone(1, 1, whole_group, 2, 50ms, unmeasured, edit rng)
-  expect requester.first_due() == 401ms
+  expect requester.first_due() == 450ms
 }
 
 test "a timer that's on its limit is still postponed, since the limit starts again" (seed: u8) {
@@ -212,7 +212,7 @@ test "a timer that's on its limit is still postponed, since the limit starts aga
   }
 }
 
-test "a wait that was cut short restarts at its whole length, within the new limit" (seed: u8) {
+test "a request to a zone that a member has left starts its limit again too" (seed: u8) {
   var rng = random.new(seed), limited = missing_within(48ms, in_lab(), edit rng)
   var free_rng = random.new(seed), free = missing_within(none, in_lab(), edit free_rng)
   limited.postpone(1, 1, lab, 2, 0ms, in_lab(), edit rng)
@@ -220,8 +220,8 @@ test "a wait that was cut short restarts at its whole length, within the new lim
   wait = free.first_due()  // From 30ms to 48ms.
   expect limited.first_due() == wait
 
-  for (heard_at, due) in [(20ms, 48ms), (25ms, 25ms + wait), (50ms, 25ms + 48ms)] {
+  for heard_at in [20ms, 25ms, 50ms] {
     limited.postpone(1, 1, lab, 2, heard_at, in_lab(), edit rng)
-    expect limited.first_due() == due
+    expect limited.first_due() == heard_at + wait
   }
 }
