@@ -785,3 +785,288 @@ test "a bad limit exits with 2" with scenarios {
       == CommandResult { exit_code: 2, stderr: "mend: {message}\n" }
   })
 }
+
+test "a duplicate for the second packet of a burst widens a holder's window" with scenarios {
+  input = """
+    source s
+    receiver near under s 1ms
+    router hub under near 1ms
+    receivers 2 h under hub 20ms
+    send 13 every 50ms
+    drop original 3 from s to near
+    drop repair 3 from near to hub
+    drop original 6 from near to hub
+    drop original 12 from near to hub
+    """
+  stdout = """
+      3000.000  s sends original 1
+      3050.000  s sends original 2
+      3100.000  s sends original 3
+      3100.000  s loses s's original 3 on the link to near
+      3150.000  s sends original 4
+      3151.000  near hears s's original 4: misses 3, and will ask at 3154.635
+      3154.635  near sends request 3
+      3155.635  s hears near's request 3: will answer at 3157.155
+      3157.155  s sends repair 3
+      3158.155  near loses s's repair 3 on the link to hub
+      3158.155  near hears s's repair 3: recovers it
+      3172.000  h1 hears s's original 4: misses 3, and will ask at 3230.959
+      3172.000  h2 hears s's original 4: misses 3, and will ask at 3233.668
+      3175.635  h1 hears near's request 3: holds back, and will ask at 3325.967
+      3175.635  h2 hears near's request 3: holds back, and will ask at 3347.845
+      3200.000  s sends original 5
+      3250.000  s sends original 6
+      3251.000  near loses s's original 6 on the link to hub
+      3292.697  h1 hears near's status: misses 6, and will ask at 3373.482
+      3292.697  h2 hears near's status: misses 6, and will ask at 3339.399
+      3300.000  s sends original 7
+      3325.967  h1 sends request 3
+      3339.399  h2 sends request 6
+      3346.967  near hears h1's request 3: will answer at 3369.648
+      3347.845  h2 sends request 3
+      3347.967  s hears h1's request 3: will answer at 3382.597
+      3350.000  s sends original 8
+      3360.399  near hears h2's request 6: will answer at 3392.271
+      3361.399  s hears h2's request 6: will answer at 3392.008
+      3365.967  h2 hears h1's request 3: holds back, and will ask at 3588.375
+      3369.648  near sends repair 3
+      3370.648  s hears near's repair 3: cancels its answer
+      3373.482  h1 sends request 6
+      3379.399  h1 hears h2's request 6: holds back, and will ask at 3472.697
+      3387.845  h1 hears h2's request 3: holds back, and will ask at 3594.925
+      3390.648  h1 hears near's repair 3: recovers it
+      3390.648  h2 hears near's repair 3: recovers it
+      3392.008  s sends repair 6
+      3392.271  near sends repair 6
+      3400.000  s sends original 9
+      3413.271  h1 hears near's repair 6: recovers it
+      3413.271  h2 hears near's repair 6: recovers it
+      3450.000  s sends original 10
+      3500.000  s sends original 11
+      3550.000  s sends original 12
+      3551.000  near loses s's original 12 on the link to hub
+      3600.000  s sends original 13
+      3622.000  h1 hears s's original 13: misses 12, and will ask at 3674.111
+      3622.000  h2 hears s's original 13: misses 12, and will ask at 3682.823
+      3674.111  h1 sends request 12
+      3682.823  h2 sends request 12
+      3695.111  near hears h1's request 12: will answer at 3735.553
+      3696.111  s hears h1's request 12: will answer at 3733.449
+      3714.111  h2 hears h1's request 12: holds back, and will ask at 3848.291
+      3722.823  h1 hears h2's request 12: holds back, and will ask at 3879.299
+      3733.449  s sends repair 12
+      3734.449  near hears s's repair 12: cancels its answer
+      3755.449  h1 hears s's repair 12: recovers it
+      3755.449  h2 hears s's repair 12: recovers it
+
+    Delivered 13 packets to 3 receivers, and finished at 3755.449 ms.
+
+    Packet  Asked         Repaired  Recovered  Unnoticed ms  Delay ms: min   median      max
+         3  near, h1, h2  s, near           3        50.000          7.155  218.648  218.648
+         6  h2, h1        s, near           2        20.697        120.574  120.574  120.574
+        12  h1, h2        s                 2        50.000        133.449  133.449  133.449
+
+    Message   Sent  Duplicates  Link crossings  Drops
+    original    13           0              42      3
+    request      7           3              28      0
+    repair       5           1              17      1
+    status      16           0              64      0
+
+    Repairs that mended nobody: 1 of 5
+    Repair copies that reached a holder: 6 of 13
+
+    """
+  with_tool(() => {
+    expect run_command("- --trace", input: input) == CommandResult { stdout }
+  })
+}
+
+test "retries that cross widen the window of a member that has recovered already" with scenarios {
+  input = """
+    source s
+    receiver near under s 10ms
+    router hub under near 5ms
+    receivers 2 h under hub 40ms
+    zone hub
+    send 5 every 1000ms
+    drop original 2 from s to near
+    drop original 3 from s to near
+    drop repair 3 from near to hub
+    drop original 4 from s to near
+    """
+  stdout = """
+      3000.000  s sends original 1
+      4000.000  s sends original 2
+      4000.000  s loses s's original 2 on the link to near
+      4712.921  near hears s's status: misses 2, and will ask at 4749.270
+      4749.270  near sends request 2
+      4757.921  h1 hears s's status: misses 2, and will ask at 4972.317
+      4757.921  h2 hears s's status: misses 2, and will ask at 4982.167
+      4759.270  s hears near's request 2: will answer at 4774.474
+      4774.474  s sends repair 2
+      4784.474  near hears s's repair 2: recovers it
+      4794.270  h1 hears near's request 2: holds back, and will ask at 5170.100
+      4794.270  h2 hears near's request 2: holds back, and will ask at 5224.796
+      4829.474  h1 hears s's repair 2: recovers it
+      4829.474  h2 hears s's repair 2: recovers it
+      5000.000  s sends original 3
+      5000.000  s loses s's original 3 on the link to near
+      5712.921  near hears s's status: misses 3, and will ask at 5734.322
+      5734.322  near sends request 3
+      5744.322  s hears near's request 3: will answer at 5760.063
+      5757.921  h1 hears s's status: misses 3, and will ask at 6070.793
+      5757.921  h2 hears s's status: misses 3, and will ask at 5929.151
+      5760.063  s sends repair 3
+      5770.063  near loses s's repair 3 on the link to hub
+      5770.063  near hears s's repair 3: recovers it
+      5779.322  h1 hears near's request 3: holds back, and will ask at 6092.194
+      5779.322  h2 hears near's request 3: holds back, and will ask at 6066.066
+      6000.000  s sends original 4
+      6000.000  s loses s's original 4 on the link to near
+      6066.066  h2 sends request 3
+      6092.194  h1 sends request 3
+      6111.066  near hears h2's request 3: will answer at 6193.264
+      6121.066  s hears h2's request 3: will answer at 6197.589
+      6146.066  h1 hears h2's request 3: holds back, and will ask at 6612.558
+      6172.194  h2 hears h1's request 3: holds back, and will ask at 6728.214
+      6193.264  near sends repair 3
+      6197.589  s sends repair 3
+      6238.264  h1 hears near's repair 3: recovers it
+      6238.264  h2 hears near's repair 3: recovers it
+      6712.921  near hears s's status: misses 4, and will ask at 6734.746
+      6734.746  near sends request 4
+      6744.746  s hears near's request 4: will answer at 6761.718
+      6757.921  h1 hears s's status: misses 4, and will ask at 6948.017
+      6757.921  h2 hears s's status: misses 4, and will ask at 6980.343
+      6761.718  s sends repair 4
+      6771.718  near hears s's repair 4: recovers it
+      6779.746  h1 hears near's request 4: holds back, and will ask at 7170.934
+      6779.746  h2 hears near's request 4: holds back, and will ask at 7115.194
+      6816.718  h1 hears s's repair 4: recovers it
+      6816.718  h2 hears s's repair 4: recovers it
+      7000.000  s sends original 5
+
+    Delivered 5 packets to 3 receivers, and finished at 7055.000 ms.
+
+    Packet  Asked         Repaired    Recovered  Unnoticed ms  Delay ms: min   median      max
+         2  near          s                   3       702.921         71.553   71.553   71.553
+         3  near, h2, h1  s, near, s          3       702.921         57.142  480.343  480.343
+         4  near          s                   3       702.921         58.797   58.797   58.797
+
+    Message   Sent  Duplicates  Link crossings  Drops
+    original     5           0               8      3
+    request      5           1              20      0
+    repair       5           1              17      1
+    status      28           0             112      0
+
+    Repairs that mended nobody: 1 of 5
+    Repair copies that reached a holder: 4 of 13
+
+    Zone  Requests  Repairs  Link crossings  Recovered  Delay ms: median      max
+    hub          0        0               0          0
+    s            5        5              37          9            71.553  480.343
+
+    """
+  with_tool(() => {
+    expect run_command("- --trace", input: input) == CommandResult { stdout }
+  })
+}
+
+test "a heard request starts the limit again, and retries that cross widen a window"
+    with scenarios {
+  input = """
+    source s
+    receiver near under s 5ms
+    router hub under near 20ms
+    receivers 2 h under hub 20ms
+    send 5 every 300ms
+    drop original 1 from s to near
+    drop original 2 from near to hub
+    drop repair 2 from near to hub
+    drop original 3 from hub to h1
+    drop original 4 from s to near
+    ask within 150ms
+    """
+  stdout = """
+      3000.000  s sends original 1
+      3000.000  s loses s's original 1 on the link to near
+      3300.000  s sends original 2
+      3305.000  near loses s's original 2 on the link to hub
+      3305.000  near hears s's original 2: misses 1, and will ask at 3323.174
+      3323.174  near sends request 1
+      3328.174  s hears near's request 1: will answer at 3335.776
+      3335.776  s sends repair 1
+      3340.776  near hears s's repair 1: recovers it
+      3363.174  h1 hears near's request 1: misses 1, and will ask at 3513.174
+      3363.174  h1 hears near's request 1: holds back, and will ask at 3513.174
+      3363.174  h2 hears near's request 1: misses 1, and will ask at 3513.174
+      3363.174  h2 hears near's request 1: holds back, and will ask at 3513.174
+      3380.776  h1 hears s's repair 1: recovers it
+      3380.776  h2 hears s's repair 1: recovers it
+      3600.000  s sends original 3
+      3625.000  hub loses s's original 3 on the link to h1
+      3645.000  h2 hears s's original 3: misses 2, and will ask at 3740.527
+      3740.527  h2 sends request 2
+      3747.921  h1 hears s's status: misses 2, and will ask at 3897.921
+      3747.921  h1 hears s's status: misses 3, and will ask at 3853.814
+      3780.527  near hears h2's request 2: will answer at 3823.730
+      3780.527  h1 hears h2's request 2: holds back, and will ask at 3930.527
+      3785.527  s hears h2's request 2: will answer at 3856.362
+      3823.730  near sends repair 2
+      3823.730  near loses near's repair 2 on the link to hub
+      3828.730  s hears near's repair 2: cancels its answer
+      3853.814  h1 sends request 3
+      3890.527  h2 sends request 2
+      3893.814  near hears h1's request 3: will answer at 3954.523
+      3893.814  h2 hears h1's request 3: will answer at 3949.419
+      3898.814  s hears h1's request 3: will answer at 3961.424
+      3900.000  s sends original 4
+      3900.000  s loses s's original 4 on the link to near
+      3930.527  h1 sends request 2
+      3930.527  near hears h2's request 2: will answer at 4003.592
+      3930.527  h1 hears h2's request 2: holds back, and will ask at 4080.528
+      3935.527  s hears h2's request 2: will answer at 4011.900
+      3949.419  h2 sends repair 3
+      3954.523  near sends repair 3
+      3959.523  s hears near's repair 3: cancels its answer
+      3970.527  h2 hears h1's request 2: holds back, and will ask at 4120.527
+      3989.419  h1 hears h2's repair 3: recovers it
+      4003.592  near sends repair 2
+      4008.592  s hears near's repair 2: cancels its answer
+      4043.592  h1 hears near's repair 2: recovers it
+      4043.592  h2 hears near's repair 2: recovers it
+      4200.000  s sends original 5
+      4205.000  near hears s's original 5: misses 4, and will ask at 4215.814
+      4215.814  near sends request 4
+      4220.814  s hears near's request 4: will answer at 4226.532
+      4226.532  s sends repair 4
+      4231.532  near hears s's repair 4: recovers it
+      4245.000  h1 hears s's original 5: misses 4, and will ask at 4367.912
+      4245.000  h2 hears s's original 5: misses 4, and will ask at 4382.229
+      4255.814  h1 hears near's request 4: holds back, and will ask at 4405.814
+      4255.814  h2 hears near's request 4: holds back, and will ask at 4405.814
+      4271.532  h1 hears s's repair 4: recovers it
+      4271.532  h2 hears s's repair 4: recovers it
+
+    Delivered 5 packets to 3 receivers, and finished at 4271.532 ms.
+
+    Packet  Asked       Repaired    Recovered  Unnoticed ms  Delay ms: min   median      max
+         1  near        s                   3       318.174         17.602   17.602   35.776
+         2  h2, h2, h1  near, near          2       402.921        295.671  347.131  398.592
+         3  h1          h2, near            1       102.921        241.498  241.498  241.498
+         4  near        s                   3       300.000         26.532   26.532   26.532
+
+    Message   Sent  Duplicates  Link crossings  Drops
+    original     5           0               8      4
+    request      6           1              24      0
+    repair       6           1              21      1
+    status      17           0              65      0
+
+    Repairs that mended nobody: 2 of 6
+    Repair copies that reached a holder: 7 of 16
+
+    """
+  with_tool(() => {
+    expect run_command("- --trace", input: input) == CommandResult { stdout }
+  })
+}

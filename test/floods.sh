@@ -219,3 +219,131 @@ status    3,737           0       3,719,737      0
 Repairs that mended nobody: 0 of 1
 Repair copies that reached a holder: 0 of 1,001
 END
+
+# The repair for near's request never reaches the hundred, so their duplicates come with the retry.
+"$PROGRAM" - > out <<END
+source s
+receiver near under s 10ms
+router hub under near 1ms
+receivers 100 h under hub 100ms
+send 20 every 20s
+drop original from s to near
+drop repair from near to hub
+END
+diff - out <<END
+Delivered 20 packets to 101 receivers, and finished at 384950.312 ms.
+
+Packet  Asked                    Repaired    Recovered  Unnoticed ms  Delay ms: min    median       max
+     1  near, h98, h81 +45 more  s, near           101       702.921         71.553   793.173   793.173
+     2  near, h3, h52 +31 more   s, near           101       702.921         74.622   804.827   804.827
+     3  near, h32, h3 +10 more   s, near           101       702.921        116.536   885.675   885.675
+     4  near, h43, h4 +2 more    s, near           101       702.921        208.958  1014.520  1014.520
+     5  near, h1, h87 +2 more    s, near           101       702.921         63.802   998.084   998.084
+     6  near, h57, h15 +1 more   s, near           101       702.921        132.738  1397.016  1397.016
+     7  near, h94, h24 +4 more   s, near           101       702.921        348.948  1727.372  1727.372
+     8  h14, h41, h69 +5 more    s, near, s        101       702.921        727.288  1964.473  1964.473
+     9  h94, h85, h5 +2 more     s, s              101       702.921        609.658  2050.374  2050.374
+    10  near, h35                s, s, near        101       702.921        265.824  5577.770  5577.770
+    11  near, h71                s, near           101       702.921        244.582  2441.168  2441.168
+    12  near, h24                s, near           101       702.921         69.387  2468.539  2468.539
+    13  near, h44                s, s              101       702.921        335.140  2889.581  2889.581
+    14  near, h42                s, near           101       702.921         92.433  1717.846  1717.846
+    15  near, h79                s, s              101       702.921        148.915  2502.245  2502.245
+    16  near, h58                s, near           101       702.921         84.757  1320.986  1320.986
+    17  near, h93                s, near           101       702.921         55.231  2244.042  2244.042
+    18  near, h42                s, s              101       702.921        101.008  1270.386  1270.386
+    19  near, h85                s, s, near        101       702.921         71.057  1321.921  1321.921
+    20  near, h81                s, near           101       702.921         64.827  1136.391  1136.391
+
+Message     Sent  Duplicates  Link crossings  Drops
+original      20           0               0     20
+request      151         111          15,402      0
+repair        43           3           2,366     20
+status    39,267           0       4,004,325      0
+
+Repairs that mended nobody: 3 of 43
+Repair copies that reached a holder: 323 of 2,343
+END
+
+# Near alone asks for the first loss of each pair, so the duplicates come with the second.
+"$PROGRAM" - > out <<END
+source s
+receiver near under s 1ms
+router hub under near 5ms
+receivers 100 h under hub 20ms
+send 800 every 20ms
+drop original 50 from s to near
+drop original 52 from near to hub
+drop original 100 from s to near
+drop original 102 from near to hub
+drop original 150 from s to near
+drop original 152 from near to hub
+drop original 200 from s to near
+drop original 202 from near to hub
+drop original 250 from s to near
+drop original 252 from near to hub
+drop original 300 from s to near
+drop original 302 from near to hub
+drop original 350 from s to near
+drop original 352 from near to hub
+drop original 400 from s to near
+drop original 402 from near to hub
+drop original 450 from s to near
+drop original 452 from near to hub
+drop original 500 from s to near
+drop original 502 from near to hub
+drop original 550 from s to near
+drop original 552 from near to hub
+drop original 600 from s to near
+drop original 602 from near to hub
+drop original 650 from s to near
+drop original 652 from near to hub
+drop original 700 from s to near
+drop original 702 from near to hub
+drop original 750 from s to near
+drop original 752 from near to hub
+END
+diff - out <<END
+Delivered 800 packets to 101 receivers, and finished at 19006.000 ms.
+
+Packet  Asked                   Repaired  Recovered  Unnoticed ms  Delay ms: min   median      max
+    50  near                    s               101        20.000          7.155    7.155    7.155
+    52  h94, h74, h48 +72 more  near            100        20.000        129.087  129.087  129.087
+   100  near                    s               101        20.000          6.297    6.297    6.297
+   102  h11, h3, h55 +40 more   near            100        20.000        129.572  129.572  129.572
+   150  near                    s               101        20.000          6.396    6.396    6.396
+   152  h43, h4, h12 +20 more   near            100        20.000        130.357  130.357  130.357
+   200  near                    s               101        20.000          6.691    6.691    6.691
+   202  h2, h14, h76 +6 more    near            100        20.000        150.594  150.594  150.594
+   250  near                    s               101        20.000          5.596    5.596    5.596
+   252  h94, h24, h79 +3 more   near            100        20.000        153.778  153.778  153.778
+   300  near                    s               101        20.000          6.212    6.212    6.212
+   302  h2, h66, h48 +3 more    near            100        20.000        155.592  155.592  155.592
+   350  near                    s               101        20.000          6.442    6.442    6.442
+   352  h57                     near            100        20.000        164.289  164.289  164.289
+   400  near                    s               101        20.000          6.790    6.790    6.790
+   402  h56, h71                s, near         100        20.000        135.539  135.539  135.539
+   450  near                    s               101        20.000          6.013    6.013    6.013
+   452  h28, h92, h98           s               100        20.000        153.930  153.930  153.930
+   500  near                    s               101        20.000          5.208    5.208    5.208
+   502  h76, h2, h45            s               100        20.000        154.900  154.900  154.900
+   550  near                    s               101        20.000          5.752    5.752    5.752
+   552  h46, h48, h34 +1 more   near            100        20.000        148.399  148.399  148.399
+   600  near                    s               101        20.000          5.393    5.393    5.393
+   602  h28, h5, h92 +1 more    near            100        20.000        237.210  237.210  237.210
+   650  near                    s               101        20.000          6.088    6.088    6.088
+   652  h78, h98                s               100        20.000        191.928  191.928  191.928
+   700  near                    s               101        20.000          6.064    6.064    6.064
+   702  h68, h10                near            100        20.000        372.764  372.764  372.764
+   750  near                    s               101        20.000          6.613    6.613    6.613
+   752  h92, h18, h81 +2 more   s               100        20.000        133.755  133.755  133.755
+
+Message    Sent  Duplicates  Link crossings  Drops
+original    800           0          78,555     30
+request     203         173          20,706      0
+repair       31           1           3,162      0
+status    1,938           0         197,675      0
+
+Repairs that mended nobody: 1 of 31
+Repair copies that reached a holder: 116 of 3,131
+END
