@@ -4,7 +4,7 @@ import ./messages { Attempt, Packet, Time }
 import ./pacing { Role }
 
 // A request or a repair. One that the member sent itself came from no distance.
-data Said { packet: Packet, attempt: Attempt, at: Time, distance: Duration? }
+data Said { packet: Packet, attempt: Attempt, at: Time, distance: Duration?, had_begun: Bool }
 
 data Round { packet: Packet, began: Time, distance: Duration, said: List<Said> = [] }
 
@@ -12,7 +12,9 @@ pub type PlainWindow {
   pub readonly spread: Int,
   role: Role,
   round: Round? = none,
+  begun: List<Packet> = [],
   history: List<Said> = [],
+  judged: Size = 0,  // How much of that came before the window last adapted.
 }
 
 pub fn PlainWindow.new(role: Role) -> PlainWindow {
@@ -27,15 +29,19 @@ pub fn PlainWindow.begin(
   distance: Duration,
   farthest: Duration,
 ) {
+  @begun.push(packet)
   if @round is some(last) {
     first = last.said.first() else return
     if now <= first.at + farthest + farthest { return }
 
-    duplicates = last.said[1..].count(
-      said => said.attempt <= first.attempt
-        and said.distance is some(away)
-        and said.at <= first.at + away + away
-    )
+    var noisy = List<Packet>()
+    for index in @judged..@history.size {
+      said = @history[index]
+      if said.had_begun and is_duplicate(said, @history[..index]) { noisy.push(said.packet) }
+    }
+
+    @judged = @history.size
+    duplicates = noisy.map(one => noisy.count(other => other == one)).max() else 0
     eighths = if duplicates > 8 { 8 } else { duplicates }
     wanted = if @role is :source {
       100
@@ -55,6 +61,15 @@ pub fn PlainWindow.begin(
   @round = Round { packet, began: now, distance }
 }
 
+// The latest opening is the first message that had the highest attempt so far.
+fn is_duplicate(said: Said, before: [Said]) -> Bool {
+  earlier = before.filter(one => one.packet == said.packet)
+  highest = earlier.map(one => one.attempt).max()
+  opening = earlier.first_where(one => one.attempt == highest) else return false
+  away = said.distance else return false
+  said.attempt <= opening.attempt and said.at <= opening.at + away + away
+}
+
 pub fn PlainWindow.note(
   edit self,
   packet: Packet,
@@ -62,7 +77,7 @@ pub fn PlainWindow.note(
   at: Time,
   distance: Duration?,
 ) {
-  said = Said { packet, attempt, at, distance }
+  said = Said { packet, attempt, at, distance, had_begun: @begun.has(packet) }
   @history.push(said)
   if edit @round is some(round) and round.packet == packet { round.said.push(said) }
 }
