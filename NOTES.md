@@ -1,7 +1,11 @@
 # Notes
 
 ## Open questions
-None.
+- A duplicate only counts once the member has begun a round for that packet. Does that include a round
+  that it left before anyone spoke, as when a repair overtakes all the requests? Here it does, so the
+  duplicates that come afterward widen the window when it next adapts.
+- A pending answer keeps its time when a nearer member asks too, even at the source. So "the asker" in
+  rule 13 is the one whose request set the timer. Should a nearer one bring the answer forward?
 
 ## Rules that must always hold
 1. A receiver never gives up on a missing packet: until it arrives, a request for it is pending.
@@ -9,9 +13,10 @@ None.
 3. A holder that hears a repair doesn't send the answer that it had pending.
 4. A lost final packet is noticed as soon as a status message reveals its number.
 5. Nobody repairs a packet that they never received, or asks for one that they have.
-6. Duplicates spread the timers out, and rounds without any draw them in again, in every zone. A limit
-   shortens the waits that are drawn, and never the window that they're drawn from. The source's
-   window for answering never adapts, and a repair that beat a holder's shortest wait doesn't narrow its.
+6. A duplicate that a member counts widens that window when it next adapts, up to its maximum,
+   whichever packet, attempt and zone it was for. Only the source's window for answering is excepted.
+   Rounds without any narrow it again, unless the repair came before that holder could have answered.
+   A limit shortens the waits that are drawn, and never the window that they're drawn from.
 7. The report tells what happened, and the same scenario and seed give the same report.
 8. No request or repair leaves its zone, and a repair goes only to a zone that its sender heard asked.
 9. Zones never strand a packet: a member that still lacks it moves outward with each request, and
@@ -40,19 +45,20 @@ None.
   crossed. If it was really a retry, or the repair's zone left the asker out, it has to try again.
 - A pending answer keeps its time and zone when another request comes. A repair to any zone cancels it.
 - A member has a request window and a repair window for each of its zones. Each adapts to that zone's
-  messages alone, and attempts are numbered in each zone separately. A round is forgotten if the
-  member moves on, or its answer is canceled, before anyone has spoken in that zone.
+  messages alone, and attempts are numbered in each zone separately. A round doesn't adapt a window if
+  the member moves on, or its answer is canceled, before anyone has spoken in that zone. Duplicates
+  that were counted meanwhile are kept for the next one that does.
 - A member's round in a zone begins when it moves to that zone, or first hears that zone asked. So the
   four spans that it waits for the zone inside count toward a slow round, and it adapts to a zone's
   duplicates even if they made it skip that zone.
 - A window at most doubles or halves in a round, and a burst of losses counts as one round. Its
   width stays between 1 and 1,000 distances, though after many shared losses that can make a receiver
   wait long for a packet that it lost alone, unless there's an `ask within` line.
-- The report doesn't call a retry a duplicate, even one that only came because the answer was slow.
+- The report doesn't call a retry a duplicate of what it follows, even if the answer was only slow.
   It does compare messages to different zones, so long as the earlier one reached the later's sender.
-- A member counts a message as a duplicate if it comes within a round trip of the round's first, and
-  its attempt is no higher. A request counts even if it arrives after the repair. Members can't see
-  losses, so their count can differ from the report's where one sender missed another's message.
+- A request counts as a duplicate even if it arrives after the repair. Members can't see losses, so
+  their count can differ from the report's where one sender missed another's message.
+- Each duplicate in the count that's used widens a window by an eighth.
 - A round with no duplicates narrows the window by an eighth, or by half if nobody spoke for 8
   distances. A member adapts to the duplicates that it hears, even if it sent none of them.
 - With no duplicates, a holder's window stays as it is if the round's first repair came less than one

@@ -140,7 +140,13 @@ goes to one zone around its sender.
 - **Answering.** Any holder waits 1 to 2 times its distance from the asker, and repairs the packet in
   the zone that was asked, unless it hears a repair first.
 - **Adapting.** Each zone's windows widen after a round with duplicates, and narrow after one without.
-  Requests and repairs are numbered by attempt, so that a retry isn't taken for a duplicate.
+  A burst of losses adapts a window once, by the most duplicates that any one packet has drawn since
+  it last adapted.
+- **Counting duplicates.** Requests and repairs are numbered by attempt. One that's higher than any
+  that the member has sent or heard for that packet in that zone is an *opening*. Any other that it
+  hears is a duplicate, if it comes no more than a round trip to its sender after the latest opening.
+  It only counts once the member has begun a round for that packet in that window, which a holder does
+  by setting an answer's timer.
 - **The source** may be the only holder, so its window for answering never adapts.
 - **Another holder** doesn't narrow its window if the repair came before it could have answered.
 

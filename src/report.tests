@@ -82,7 +82,7 @@ test "scenarios without zones print what they always have, unless a window adapt
   expect printed_digest(samples.random_scenario, left_out: changed)
     == "9c5d4d20d535b25b75eada2456e1e3d4e1c595c1fa1cf41e11e68c8b364f013b"
   expect printed_digest(samples.random_scenario)
-    == "26bd7a3a2bc45697e9f107a9866e27383da49b20d10d483f4083946574ea8a66"
+    == "32e2aa83129ba203780621a71c3172e147c7ec5835f28d11f6fc4fb59c350869"
 }
 
 // And here the first is from before there was an `ask within` line.
@@ -94,5 +94,5 @@ test "scenarios with zones print what they always have, unless a window adapts d
   expect printed_digest(samples.zoned_scenario, left_out: changed)
     == "08e58e3c38e6e4fead40ffde7f923610cfed110bcd364728032371f6548cf7fc"
   expect printed_digest(samples.zoned_scenario)
-    == "405acc007c07c290218e58f3c158509e4d8d7cb6d84f53cf47f0a2929e9b1a9a"
+    == "44a2c40fe3e4f2c20d76d5132f044ee6cb50fa81d313d9c81576925f7d2cfc7a"
 }

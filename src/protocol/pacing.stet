@@ -24,20 +24,26 @@ pub type Pacer {
   pub readonly spread: Spread,
   pub readonly role: Role,
   trial: Trial? = none,
-  attempts: Map<Packet, Attempt> = Map(),  // The highest that has been sent or heard.
+  exchanges: Map<Packet, Exchange> = Map(),
+  duplicates: Map<Packet, Size> = Map(),  // Those counted since the spread last adapted.
 }
 
-// A round that shows how well the current spread works. There's one at a time, or else a burst of
-// losses, all timed with the same spread, would correct it many times over.
+// The round that decides when the spread adapts, and whether it was slow. There's one at a time, or
+// else a burst of losses, all timed with the same spread, would correct it many times over.
 type Trial {
   packet: Packet,
   began: Time,
   distance: Distance,
-  first: Opening? = none,
-  duplicates: Size = 0,
+  first: Time? = none,  // When this member sent or heard the round's first message.
 }
 
-// The first message of a round that this member sent or heard.
+// What's remembered of each packet, whether or not it's on trial.
+type Exchange {
+  latest: Opening? = none,
+  has_begun: Bool = false,  // Whether this member has ever begun a round for it.
+}
+
+// A message with a higher attempt than any that this member had sent or heard for its packet.
 type Opening { at: Time, attempt: Attempt }
 
 pub fn Pacer.new(lead: Lead, spread: Spread, role: Role = :asker) -> Pacer {
@@ -52,7 +58,7 @@ pub spec fn Pacer.waiting_on(self) -> Packet? {
 // Whether the trial's round could still bring a duplicate.
 pub spec fn Pacer.is_busy(self, now: Time, farthest: Distance) -> Bool {
   @trial is some(trial)
-    and if trial.first is some(first) { now - first.at <= farthest * 2 } else { true }
+    and if trial.first is some(first) { now - first <= farthest * 2 } else { true }
 }
 
 // The longest wait that can be drawn.
@@ -78,12 +84,20 @@ pub fn Pacer.begin_round(
   farthest: Distance,
 ) {
   // A burst of losses corrects the spread once.
-  claim if (old self).is_busy(now, farthest) { self == old self } else { @waiting_on() == packet }
+  claim if (old self).is_busy(now, farthest) {
+    self == Pacer { ..old self, exchanges: @exchanges }
+  } else {
+    @waiting_on() == packet
+  }
 
+  @exchanges.get_or_insert(packet, Exchange {}).has_begun = true
   if @trial is some(trial) {
     first = trial.first else return
-    if crossed_in_flight(first.at, now, farthest) { return }
-    @spread = @spread_after(trial.duplicates, first.at - trial.began, trial.distance)
+    if crossed_in_flight(first, now, farthest) { return }
+
+    most = @duplicates.values().max() else 0
+    @spread = @spread_after(most, first - trial.began, trial.distance)
+    @duplicates = Map()
   }
 
   @trial = Trial { packet, began: now, distance }
@@ -91,12 +105,10 @@ pub fn Pacer.begin_round(
 
 // Returns the number for the message that this member is sending.
 pub fn Pacer.note_sent(edit self, packet: Packet, now: Time) -> Attempt {
-  attempt = (@attempts.get(packet) else 0) + 1
-  @attempts[packet] = attempt
-  if edit @trial is some(trial) and trial.packet == packet and trial.first is none {
-    trial.first = Opening { at: now, attempt }
-  }
-
+  edit exchange = @exchanges.get_or_insert(packet, Exchange {})
+  attempt = (exchange.latest?.attempt else 0) + 1
+  exchange.latest = Opening { at: now, attempt }
+  @break_silence(packet, now)
   attempt
 }
 
@@ -107,21 +119,28 @@ pub fn Pacer.note_heard(
   now: Time,
   to_sender: Distance,
 ) {
-  edit highest = @attempts.get_or_insert(packet, attempt)
-  highest = max(highest, attempt)
+  @break_silence(packet, now)
 
-  if edit @trial is some(trial) and trial.packet == packet {
-    match trial.first {
-      none => trial.first = Opening { at: now, attempt }
-      // Time alone can't tell, since members that are far from this one may be near each other.
-      some(first) => if attempt <= first.attempt and crossed_in_flight(first.at, now, to_sender) {
-        trial.duplicates += 1
-      }
+  // Time alone can't tell a duplicate from a retry, since members that are far from this one may be
+  // near each other.
+  edit exchange = @exchanges.get_or_insert(packet, Exchange {})
+  if exchange.latest is some(latest) and attempt <= latest.attempt {
+    if exchange.has_begun and crossed_in_flight(latest.at, now, to_sender) {
+      @duplicates.get_or_insert(packet, 0) += 1
     }
+  } else {
+    exchange.latest = Opening { at: now, attempt }
   }
 }
 
-// A round that ended before anyone spoke says nothing about the spread.
+fn Pacer.break_silence(edit self, packet: Packet, now: Time) {
+  if edit @trial is some(trial) and trial.packet == packet and trial.first is none {
+    trial.first = now
+  }
+}
+
+// A trial that ended before anyone spoke says nothing about the spread. Any duplicates that have
+// been counted are kept for the next one.
 pub fn Pacer.end_round(edit self, packet: Packet) {
   if @trial is some(trial) and trial.packet == packet and trial.first is none { @trial = none }
 }

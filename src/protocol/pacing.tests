@@ -68,6 +68,16 @@ test "a silent round changes nothing, and doesn't hold up the next trial" {
   expect pacer.next_spread() == 900
 }
 
+test "duplicates that come after a silent round are kept until the spread adapts" {
+  var pacer = Pacer(2, 800)
+  pacer.play(1, 0s, 0)
+  pacer.end_round(1)
+  for _ in 0..3 { pacer.note_heard(1, 1, 25ms, 10ms) }
+  pacer.play(2, 1s, 2)
+  expect pacer.spread == 800
+  expect pacer.next_spread() == 1000
+}
+
 test "the spread stops at 1 distance and at 1,000" {
   (speakers, limit) = each((1, 100), (9, 100_000))
   var pacer = Pacer(2, 800)
