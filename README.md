@@ -188,7 +188,8 @@ Proved of one member, for any messages to its zones in any order:
 - A holder that's asked sets a timer in the window for its distance from the asker, unless it sent or
   heard a repair, to any zone, within a round trip. An answer that's pending already keeps its time and
   zone. A repair only goes to the zone of the request that set its timer.
-- Hearing a repair, to any zone, leaves it no answer or request pending for that packet.
+- The source always sets that timer for 1 to 2 times its distance from that asker, as it has measured it.
+ it no answer or request pending for that packet.
 - No message moves or stops another packet's timer. The member tells the simulation of every timer
   that a message changes, and of each step that it takes, once.
 - Only a status changes a distance, and only the sender's. An echo gives the exact distance on a
@@ -209,24 +210,28 @@ Proved of the simulation:
 - A member only sends to zones that it's in. No request or repair is heard outside its zone, crosses a
   link that leaves the zone, or counts toward a `drop` line on such a link.
 
-Proved of the formula for adapting: duplicates widen a window and their absence narrows it, by at
-most a factor of two and within those bounds. The size of each step, numbering attempts, counting
-duplicates, judging a round slow and applying the formula are only tested, against a plain version.
-That duplicates die down is tested on a few trees, with and without zones. With `ask within`, they
-may not die down.
+Proved of adapting: once a duplicate has been counted, for any packet, it's kept until that window next
+adapts, and then widens it, up to its maximum. Only the source's window for answering is excepted. The
+formula for a step widens a window for duplicates and narrows it for none, by at most a factor of two.
+Which messages count as duplicates, numbering attempts, when a round begins, the size of each step,
+judging a round slow and when a holder's window stays as it is are only tested, against a plain version.
+That duplicates die down is tested on a few trees, with and without zones, lost repairs and bursts.
+With `ask within`, they may not die down.
 
 Also only tested, on generated trees that lose every kind of message, with and without zones and limits:
 
 - That a member is told of all of its zones, in order, and that a message reaches all of its zone.
 - The network's delays, its forwarding and its loss script, and that alarms go off on time.
 - That every member is given the scenario's limit, and that one which no timer reaches changes nothing.
-- That retries don't widen a window.
+- That retries don't widen a window, unless they cross one another.
+- That the member at the root takes itself for the source, and answers within two true distances.
 - That a run goes on until nothing but statuses is in flight, and no longer.
 - Every figure and name in the report and in `--details`, against a plain retelling of the events.
 
 The scenario reader, `--trace`, the exit codes and that a seed repeats its run are tested by example.
 So is that a scenario without zones, or without a limit, prints what it did before there were any, on
-a hundred trees each. That it's no slower was measured by hand.
+119 of 200 trees. The others are pinned as they print under today's rules for adapting. That it's no
+slower was measured by hand.
 The proofs are about calls that return. Some indexes and counts are checked at run time instead, and
 a failed check would end the program.
 

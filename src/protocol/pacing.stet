@@ -27,6 +27,16 @@ pub type Pacer {
   exchanges: Map<Packet, Exchange> = Map(),
   duplicates: Map<Packet, Size> = Map(),  // Those counted since the spread last adapted.
 }
+  // No duplicate is forgotten before it has widened the window, and it can't narrow meanwhile.
+  claim every method {
+    every packet: Packet {
+      if (old self).counted(packet) > 0 and @role is not :source {
+        (@spread == old @spread and @counted(packet) >= (old self).counted(packet))
+          or @spread > old @spread
+          or @spread == max_spread
+      }
+    }
+  }
 
 // The round that decides when the spread adapts, and whether it was slow. There's one at a time, or
 // else a burst of losses, all timed with the same spread, would correct it many times over.
@@ -61,6 +71,9 @@ pub spec fn Pacer.is_busy(self, now: Time, farthest: Distance) -> Bool {
     and if trial.first is some(first) { now - first <= farthest * 2 } else { true }
 }
 
+// The duplicates that a packet has drawn since the spread last adapted.
+spec fn Pacer.counted(self, packet: Packet) -> Int { @duplicates.get(packet) else 0 }
+
 // The longest wait that can be drawn.
 pub spec fn Pacer.longest(self, distance: Distance) -> Duration {
   distance * @lead + distance * @spread / 100
@@ -88,6 +101,14 @@ pub fn Pacer.begin_round(
     self == Pacer { ..old self, exchanges: @exchanges }
   } else {
     @waiting_on() == packet
+  }
+
+  // Once a trial is over, any packet's duplicate widens the window, and the count starts afresh.
+  claim every other: Packet {
+    if old @trial is not none and not (old self).is_busy(now, farthest) and @role is not :source {
+      @counted(other) == 0
+        and ((old self).counted(other) == 0 or @spread > old @spread or @spread == max_spread)
+    }
   }
 
   @exchanges.get_or_insert(packet, Exchange {}).has_begun = true

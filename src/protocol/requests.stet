@@ -36,7 +36,7 @@ pub type Requester {
   pub readonly limit: AskLimit?,
 }
   claim @highest >= 0 and @pacers.size > 0
-  claim every pacer in @pacers { pacer.lead == lead }
+  claim every pacer in @pacers { pacer.lead == lead and pacer.role is :asker }
   claim every packet, want in @wants { packet <= @highest and want.depth < @pacers.size }
 
   // With a limit, every timer has a deadline, and is never set past it.
