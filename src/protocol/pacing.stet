@@ -103,6 +103,13 @@ pub fn Pacer.begin_round(
     @waiting_on() == packet
   }
 
+  // Even in a burst the round is remembered, and nothing else changes about any packet.
+  claim every other: Packet {
+    was = (old @exchanges).get(other)
+    @exchanges.get(other)
+      == if other == packet { Exchange { ..(was else Exchange {}), has_begun: true } } else { was }
+  }
+
   // Once a trial is over, any packet's duplicate widens the window, and the count starts afresh.
   claim every other: Packet {
     if old @trial is not none and not (old self).is_busy(now, farthest) and @role is not :source {
