@@ -56,7 +56,7 @@
   wait long for a packet that it lost alone, unless there's an `ask within` line.
 - The report doesn't call a retry a duplicate of what it follows, even if the answer was only slow.
   It does compare messages to different zones, so long as the earlier one reached the later's sender.
-- A request counts as a duplicate even if it arrives after the repair. Members can't see losses, so
+- A member counts a duplicate request even if it comes after the repair. Members can't see losses, so
   their count can differ from the report's where one sender missed another's message.
 - Each duplicate in the count that's used widens a window by an eighth.
 - A round with no duplicates narrows the window by an eighth, or by half if nobody spoke for 8

@@ -189,7 +189,7 @@ Proved of one member, for any messages to its zones in any order:
   heard a repair, to any zone, within a round trip. An answer that's pending already keeps its time and
   zone. A repair only goes to the zone of the request that set its timer.
 - The source always sets that timer for 1 to 2 times its distance from that asker, as it has measured it.
- it no answer or request pending for that packet.
+- Hearing a repair, to any zone, leaves it no answer or request pending for that packet.
 - No message moves or stops another packet's timer. The member tells the simulation of every timer
   that a message changes, and of each step that it takes, once.
 - Only a status changes a distance, and only the sender's. An echo gives the exact distance on a
@@ -235,6 +235,15 @@ slower was measured by hand.
 The proofs are about calls that return. Some indexes and counts are checked at run time instead, and
 a failed check would end the program.
 
+## Known limits
+
+- **A repair in an inner zone can make a holder ignore an asker outside it,** for a round trip. The
+  asker then has to try the next zone out, which in one small tree turns a delay of 19 ms into 1,067 ms.
+- **One distant listener slows everyone's adapting,** since a round lasts for a round trip to the
+  farthest member. With a packet every 100 ms, one that's 300 ms away takes the thousand's requests
+  from 344 to 1,106, though it loses nothing.
+- **Huge runs are slow,** as the next section shows.
+
 ## Size
 
 Every member hears every status, so time and memory grow with the square of the group. The thousand
@@ -251,7 +260,7 @@ A short limit multiplies the requests. With `ask within 1ms`, one loss that the 
 20,000 of them, which take 70 s and 450 MB.
 
 Statuses go everywhere, so zones don't make them cheaper. Deep nesting adds to their cost: a chain of
-a thousand receivers, each the top of a zone, takes 3 s and 180 MB, against 0.7 s and 45 MB.
+a thousand receivers, each the top of a zone, takes 3 s and 235 MB, against 0.7 s and 45 MB.
 
 A million packets with 50,000 `drop` lines take about a second. Thousands of lines that all name the
 same packets on one link are slower, since each of those packets is checked against them all.
