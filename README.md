@@ -119,7 +119,7 @@ Hearing someone else ask still postpones a member's request, and starts its limi
 that shares a loss may stay silent for as long as it hears others ask.
 
 **A limit that's shorter than an answer takes causes needless retries.** It also bunches the timers
-on the limit, so a crowd that has heard no request by then may all ask at once. With `ask within
+on the limit, so a crowd that hears nothing for that long may all ask at once. With `ask within
 100ms`, the example's twelfth loss draws 1,000 requests instead of 4.
 
 ## The rules that members follow
@@ -188,7 +188,7 @@ Proved of one member, for any messages to its zones in any order:
 - A holder that's asked sets a timer in the window for its distance from the asker, unless it sent or
   heard a repair, to any zone, within a round trip. An answer that's pending already keeps its time and
   zone. A repair only goes to the zone of the request that set its timer.
-- The source always sets that timer for 1 to 2 times its distance from that asker, as it has measured it.
+- When the source sets that timer, it's for 1 to 2 times its estimate of the distance to that asker.
 - Hearing a repair, to any zone, leaves it no answer or request pending for that packet.
 - No message moves or stops another packet's timer. The member tells the simulation of every timer
   that a message changes, and of each step that it takes, once.
