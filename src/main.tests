@@ -346,3 +346,99 @@ test "a heard request starts the limit again, and retries that cross widen a win
     """
   expect mend("- --trace", input) == expected("retries_with_limit")
 }
+
+// m misses x's request and has the repair before f1's and f2's requests, which cross.
+test "a round that a member left before anyone spoke still counts its duplicates" with scenarios {
+  input = """
+    source s
+    receiver x under s 1ms
+    receiver m under s 5ms
+    receivers 2 f under s 2ms
+    send 6 every 1s
+    drop original 1 from s to x
+    drop original 1 from s to m
+    drop original 1 from s to f1
+    drop original 1 from s to f2
+    drop request 1 from s to m
+    drop original 3 from s to m
+    drop original 5 from s to m
+    """
+  expect mend("- --trace", input) == expected("round_left_early")
+}
+
+test "the source's pending answer keeps its time when a nearer member asks" with scenarios {
+  input = """
+    source s
+    receiver far under s 200ms
+    receiver near under s 100ms
+    send 2 every 10ms from 5s
+    drop original 1 from s to far
+    drop original 1 from s to near
+    drop request from near to s
+    drop request from s to near
+    """
+  expect mend("- --trace", input) == expected("nearer_asker")
+}
+
+test "a repair in an inner zone makes a holder ignore an asker outside it" with scenarios {
+  input = """
+    source s
+    router campus under s 300ms
+    receiver cat under campus 1ms
+    router lab under campus 1ms
+    receivers 2 h under lab 1ms
+    zone campus
+    zone lab
+    send 2 every 1ms
+    drop original 1 from campus to cat
+    drop original 1 from lab to h1
+    """
+  expect mend("- --trace", input) == expected("repair_in_inner_zone")
+}
+
+test "where drop lines overlap, only the first that applies is used up" with scenarios {
+  input = """
+    source s
+    receiver a under s 10ms
+    send 4 every 100ms from 3s
+    drop original from s to a during 3.1s..3.2s
+    drop original 2 from s to a
+    drop repair 2 from s to a
+    drop all 2 from s to a times 2
+    """
+  expect mend("- --details", input)
+    == expected("overlapping_drops", stderr: "mend: line 5 dropped nothing\n")
+}
+
+test "a member stays silent past its first limit while it hears another ask" with scenarios {
+  input = """
+    source s
+    receiver near under s 1ms
+    receiver far under near 40ms
+    send 2 every 100ms
+    drop original 1 from s to near
+    drop request from near to s during 0s..3.5s
+    ask within 150ms
+    """
+  expect mend("- --trace", input) == expected("holding_back_past_limit")
+}
+
+test "a lost final packet is revealed by a late status, or by the repair itself" with scenarios {
+  file = """
+    # The final packet is lost. Statuses tell a of it late, and only the repair tells b.
+    source s
+    receiver h under s 10ms
+    receiver a under h 2ms
+    receiver b under h 30ms
+    send 2 every 10ms from 3s
+    drop original 2 from h to a
+    drop original 2 from h to b
+    drop status from h to a during 3s..4s
+    drop status from h to b during 3s..6s
+    drop request from h to b
+    """
+  with_tool(() => {
+    scenarios.write_file("final.txt", file)
+    expect run_command("final.txt --trace --details --seed 7") == expected("final_packet")
+  })
+}
