@@ -2,22 +2,15 @@
 # Runs the built program with a limit on asking: README.md's example, and then the shortest limit.
 set -e
 
-awk 'BEGIN {
-  print "source studio\nrouter hub under studio 5ms\nreceivers 1000 home under hub 10ms..30ms"
-  print "send 27 every 1s\nstatus every 10s"
-  for (packet = 2; packet <= 24; packet += 2) print "drop original", packet, "from studio to hub"
-  print "drop original 26 from hub to home500"
-}' > scenario
+example="$(dirname "$0")/../examples/alone.txt"
+"$PROGRAM" "$example" > limited
+grep -v '^ask' "$example" | "$PROGRAM" - > unlimited
+grep -qE '^ +26  home500 .* 21912\.461$' unlimited
+grep -qE '^ +26  home500 .* 590\.599$' limited
 
-"$PROGRAM" scenario > before
-echo 'ask within 500ms' >> scenario
-"$PROGRAM" scenario > after
-grep -qE '^ +26  home500 .* 21912\.461$' before
-grep -qE '^ +26  home500 .* 590\.599$' after
-
-# The shared losses draw no more requests than they did.
-grep -qE '^request +345 ' before
-grep -qE '^request +345 ' after
+# The shared losses draw no more requests with the limit than without.
+grep -qE '^request +345 ' unlimited
+grep -qE '^request +345 ' limited
 
 cat > scenario <<END
 source studio

@@ -2,16 +2,9 @@
 # Runs the built program with a thousand listeners, who lose packets next to the source.
 set -e
 
-{
-  echo 'source studio'
-  echo 'router hub under studio 5ms'
-  echo 'receivers 1000 home under hub 10ms..30ms'
-  echo 'send 25 every 1s'
-  echo 'status every 10s'
-  for packet in 2 4 6 8 10 12 14 16 18 20 22 25; do
-    echo "drop original $packet from studio to hub"
-  done
-} > scenario
+# The example's last loss is moved to the final packet, which only a status can reveal.
+sed 's/original 24 /original 25 /' "$(dirname "$0")/../examples/thousand.txt" > scenario
+grep -q '^drop original 25 ' scenario
 
 "$PROGRAM" scenario --details > out
 "$PROGRAM" - --details < scenario > again
