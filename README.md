@@ -229,9 +229,7 @@ Also only tested, on generated trees that lose every kind of message, with and w
 - Every figure and name in the report and in `--details`, against a plain retelling of the events.
 
 The scenario reader, `--trace`, the exit codes and that a seed repeats its run are tested by example.
-So is that a scenario without zones, or without a limit, prints what it did before there were any, on
-119 of 200 trees. The others are pinned as they print under today's rules for adapting. That it's no
-slower was measured by hand.
+All that 200 generated scenarios print is pinned.
 The proofs are about calls that return. Some indexes and counts are checked at run time instead, and
 a failed check would end the program.
 
