@@ -1,4 +1,4 @@
-import ./peers { after_measuring, campus, in_lab, lab, status_from }
+import ./peers { after_measuring, campus_zone, in_lab, lab_zone, status_from }
 
 fn Distances.status(self, now: Time) -> Status {
   Status { sent_at: now, highest: none, echoes: @echoes, zones: @zones }
@@ -33,9 +33,9 @@ test "a zone's span is to its farthest member, and the whole group's is to the s
 }
 
 test "a span is a guess until one of that zone's own members is measured" {
-  var distances = Distances(1, [0, campus, lab])
-  another_lab = 12
-  distances.hear(2, status_from(7ms, 0s, zones: [0, campus, another_lab]), 0s)
+  var distances = Distances(1, [0, campus_zone, lab_zone])
+  another_lab_zone = 12
+  distances.hear(2, status_from(7ms, 0s, zones: [0, campus_zone, another_lab_zone]), 0s)
   expect List.filled_by(3, depth => distances.span(depth)) == [100ms, 7ms, 100ms]
 }
 

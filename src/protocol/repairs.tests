@@ -1,8 +1,5 @@
 import ./messages { whole_group }
-import ./peers { after_measuring, in_lab }
-
-// With nothing measured, every distance is 100ms.
-const unmeasured = Distances(1, [0])
+import ./peers { campus_depth, in_lab, lab_depth, near_and_far, unmeasured }
 
 test "two requests get one answer, after one to two distances" (seed: u8) {
   var rng = random.new(seed), repairer = Repairer(1)
@@ -41,23 +38,21 @@ test "a request that crossed a repair is ignored, and a later one is answered" (
   expect repairer.offer(7, whole_group, 3, 401ms, unmeasured, edit rng)
 }
 
-fn uneven() -> Distances { after_measuring([(0, 40ms), (2, 10ms), (3, 300ms)]) }
-
 test "an answer's wait goes by the distance to the asker" (seed: u8) {
   (asker, distance) = each((2, 10ms), (3, 300ms))
   var rng = random.new(seed), repairer = Repairer(1)
-  expect repairer.offer(7, whole_group, asker, 0s, uneven(), edit rng)
+  expect repairer.offer(7, whole_group, asker, 0s, near_and_far(), edit rng)
   expect repairer.due(7) is some(due) and distance <= due <= distance * 2
 }
 
 test "a repair that crosses a member's own widens its window, and a later one doesn't" {
   (heard_at, spread) = each((100ms, 112), (100ms + 1us, 100))
   var rng = random.new(1), repairer = Repairer(1)
-  expect repairer.offer(7, whole_group, 2, 0s, uneven(), edit rng)
+  expect repairer.offer(7, whole_group, 2, 0s, near_and_far(), edit rng)
   expect repairer.wake(7, 20ms) is not none
   expect not repairer.stand_down(7, 1, whole_group, heard_at, 40ms)
 
-  expect repairer.offer(8, whole_group, 2, 1h, uneven(), edit rng)
+  expect repairer.offer(8, whole_group, 2, 1h, near_and_far(), edit rng)
   expect repairer.pacers[whole_group].spread == spread
 }
 
@@ -65,7 +60,7 @@ test "a lone repair only narrows the window of a holder that could have answered
   (heard_after, repairs, spread) = each((10ms - 1us, 1, 200), (10ms, 1, 175), (1ms, 2, 225))
   var rng = random.new(1), repairer = Repairer(1)
   for (packet, count) in [(7, 9), (8, repairs), (9, 0)] {
-    expect repairer.offer(packet, whole_group, 2, packet * 1s, uneven(), edit rng)
+    expect repairer.offer(packet, whole_group, 2, packet * 1s, near_and_far(), edit rng)
     for _ in 0..count {
       _ = repairer.stand_down(packet, 1, whole_group, packet * 1s + heard_after, 40ms)
     }
@@ -74,12 +69,9 @@ test "a lone repair only narrows the window of a holder that could have answered
   expect repairer.pacers[whole_group].spread == spread
 }
 
-// The depths of the zones of `in_lab`.
-const campus: Depth = 1
-const lab: Depth = 2
-
 test "an answer goes to the zone that was asked first, at its own time" (seed: u8) {
-  (first, second) = each((lab, whole_group), (whole_group, lab), (campus, campus))
+  (first, second) =
+    each((lab_depth, whole_group), (whole_group, lab_depth), (campus_depth, campus_depth))
   var rng = random.new(seed), repairer = Repairer(3)
   expect repairer.offer(7, first, 2, 0s, in_lab(), edit rng)
   due = repairer.due(7) else panic("an answer is pending")
@@ -91,7 +83,8 @@ test "an answer goes to the zone that was asked first, at its own time" (seed: u
 }
 
 test "a repair to any zone cancels an answer, and excuses the holder for a round trip" {
-  (asked, repaired) = (each(whole_group, campus, lab), each(whole_group, campus, lab))
+  (asked, repaired) =
+    (each(whole_group, campus_depth, lab_depth), each(whole_group, campus_depth, lab_depth))
   var rng = random.new(1), repairer = Repairer(3)
   expect repairer.offer(7, asked, 2, 0s, in_lab(), edit rng)
   expect repairer.stand_down(7, 1, repaired, 1ms, 3ms) and repairer.due(7) is none
@@ -101,14 +94,16 @@ test "a repair to any zone cancels an answer, and excuses the holder for a round
 
 test "an answer that another zone's repair cancels doesn't stop its own zone from adapting" {
   var rng = random.new(1), repairer = Repairer(3)
-  expect repairer.offer(7, lab, 2, 0s, in_lab(), edit rng)
-  expect repairer.stand_down(7, 1, campus, 1ms, 9ms)
+  expect repairer.offer(7, lab_depth, 2, 0s, in_lab(), edit rng)
+  expect repairer.stand_down(7, 1, campus_depth, 1ms, 9ms)
 
   // One duplicate in the lab, and two messages on the campus that are none of its business.
-  expect repairer.offer(8, lab, 2, 1s, in_lab(), edit rng)
-  for depth in [lab, campus, lab, campus] { _ = repairer.stand_down(8, 1, depth, 1001ms, 3ms) }
+  expect repairer.offer(8, lab_depth, 2, 1s, in_lab(), edit rng)
+  for depth in [lab_depth, campus_depth, lab_depth, campus_depth] {
+    _ = repairer.stand_down(8, 1, depth, 1001ms, 3ms)
+  }
 
   // The lab's round is over after a round trip to its own farthest member.
-  expect repairer.offer(9, lab, 2, 1008ms, in_lab(), edit rng)
+  expect repairer.offer(9, lab_depth, 2, 1008ms, in_lab(), edit rng)
   expect repairer.pacers.map(pacer => Int(pacer.spread)) == [100, 100, 112]
 }

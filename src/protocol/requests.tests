@@ -1,18 +1,16 @@
-import ./peers { after_measuring, in_lab }
+import ./peers { campus_depth, in_lab, lab_depth, near_and_far, unmeasured }
 
-// With nothing measured, every distance is 100ms.
-const unmeasured = Distances(1, [0])
-
-fn missing_one(edit rng: Rng) -> Requester {
-  var requester = Requester(1)
-  requester.learn_of(1, 0s, unmeasured, edit rng)
+// A member that noticed at 0s that packet 1 is missing.
+fn missing_first(distances: Distances, edit rng: Rng, limit: AskLimit? = none) -> Requester {
+  var requester = Requester(distances.zones.size, limit)
+  requester.learn_of(1, 0s, distances, edit rng)
   requester
 }
 
 fn Requester.first_due(self) -> Time { @due(1) else panic("packet 1 is missing") }
 
 test "a gap is asked for after two to four distances, until it's filled" (seed: u8) {
-  var rng = random.new(seed), requester = missing_one(edit rng)
+  var rng = random.new(seed), requester = missing_first(unmeasured, edit rng)
   requester.receive(2)
   due = requester.first_due()
   expect 200ms <= due <= 400ms
@@ -26,7 +24,7 @@ test "a gap is asked for after two to four distances, until it's filled" (seed: 
 }
 
 test "unanswered requests go on, at waits that double up to a limit" (seed: u8) {
-  var rng = random.new(seed), requester = missing_one(edit rng)
+  var rng = random.new(seed), requester = missing_first(unmeasured, edit rng)
   for factor in [2, 4, 8, 16, 32, 64, 64, 64, 64] {
     now = requester.first_due()
     expect requester.wake(1, now, unmeasured, edit rng) is not none
@@ -35,7 +33,7 @@ test "unanswered requests go on, at waits that double up to a limit" (seed: u8) 
 }
 
 test "a request that's heard lengthens the wait, and its duplicates don't double it" (seed: u8) {
-  var rng = random.new(seed), requester = missing_one(edit rng)
+  var rng = random.new(seed), requester = missing_first(unmeasured, edit rng)
   requester.postpone(1, 1, whole_group, 2, 50ms, unmeasured, edit rng)
   wait = requester.first_due() - 50ms
   expect 400ms <= wait <= 800ms
@@ -51,7 +49,7 @@ test "a request that's heard lengthens the wait, and its duplicates don't double
 }
 
 test "a thousand rounds of a neighbor's requests don't pile up" (seed: u8) {
-  var rng = random.new(seed), requester = missing_one(edit rng)
+  var rng = random.new(seed), requester = missing_first(unmeasured, edit rng)
   for round in 0..=1000 {
     requester.postpone(1, 1, whole_group, 2, round * 300ms, unmeasured, edit rng)
   }
@@ -59,64 +57,48 @@ test "a thousand rounds of a neighbor's requests don't pile up" (seed: u8) {
   expect requester.first_due() - 300s <= 400ms * 64
 }
 
-// The source is neither the nearest member nor the farthest.
-fn uneven() -> Distances { after_measuring([(0, 10ms), (2, 1ms), (3, 300ms)]) }
-
 // The spread that a loss long afterward is timed with.
 fn Requester.next_spread(edit self, edit rng: Rng) -> Int {
-  @learn_of(@highest + 1, 1h, uneven(), edit rng)
+  @learn_of(@highest + 1, 1h, near_and_far(), edit rng)
   @pacers[whole_group].spread
 }
 
 test "every wait goes by the distance to the source, whoever else is near or far" (seed: u8) {
-  var rng = random.new(seed), requester = Requester(1)
-  requester.learn_of(1, 0s, uneven(), edit rng)
-  expect 20ms <= requester.first_due() <= 40ms
+  var rng = random.new(seed), requester = missing_first(near_and_far(), edit rng)
+  expect 80ms <= requester.first_due() <= 160ms
 
-  expect requester.wake(1, 1s, uneven(), edit rng) is not none
-  expect 40ms <= requester.first_due() - 1s <= 80ms
+  expect requester.wake(1, 1s, near_and_far(), edit rng) is not none
+  expect 160ms <= requester.first_due() - 1s <= 320ms
 
-  requester.postpone(1, 1, whole_group, each(2, 3), 2s, uneven(), edit rng)
-  expect 80ms <= requester.first_due() - 2s <= 160ms
+  requester.postpone(1, 1, whole_group, each(2, 3), 2s, near_and_far(), edit rng)
+  expect 320ms <= requester.first_due() - 2s <= 640ms
 }
 
 test "a request that crosses a member's own widens its window, and a later one doesn't" {
-  (heard_at, spread) = each((42ms, 225), (42ms + 1us, 175))
-  var rng = random.new(1), requester = Requester(1)
-  requester.learn_of(1, 0s, uneven(), edit rng)
-  expect requester.wake(1, 40ms, uneven(), edit rng) is not none
-  requester.postpone(1, 1, whole_group, 2, heard_at, uneven(), edit rng)
+  (heard_at, spread) = each((180ms, 225), (180ms + 1us, 175))
+  var rng = random.new(1), requester = missing_first(near_and_far(), edit rng)
+  expect requester.wake(1, 160ms, near_and_far(), edit rng) is not none
+  requester.postpone(1, 1, whole_group, 2, heard_at, near_and_far(), edit rng)
   expect requester.next_spread(edit rng) == spread
 }
 
 test "a packet that arrives before anyone asks doesn't stop the window from adapting" {
-  var rng = random.new(1), requester = Requester(1)
-  requester.learn_of(1, 0s, uneven(), edit rng)
+  var rng = random.new(1), requester = missing_first(near_and_far(), edit rng)
   requester.receive(1)
 
-  requester.learn_of(2, 1s, uneven(), edit rng)
+  requester.learn_of(2, 1s, near_and_far(), edit rng)
   for asker in [2, 3] {
-    requester.postpone(2, 1, whole_group, asker, 1s + 5ms, uneven(), edit rng)
+    requester.postpone(2, 1, whole_group, asker, 1s + 5ms, near_and_far(), edit rng)
   }
 
   expect requester.next_spread(edit rng) == 225
 }
 
-// The depths of the zones of `in_lab`, whose spans are 9ms and 3ms. The whole group's is 40ms.
-const campus: Depth = 1
-const lab: Depth = 2
-
-fn missing_in_lab(edit rng: Rng) -> Requester {
-  var requester = Requester(3)
-  requester.learn_of(1, 0s, in_lab(), edit rng)
-  requester
-}
-
 test "a member asks each zone once, and then the whole group at waits that double" (seed: u8) {
-  var rng = random.new(seed), requester = missing_in_lab(edit rng), now = 0s
+  var rng = random.new(seed), requester = missing_first(in_lab(), edit rng), now = 0s
   for (shortest, longest, request) in [
-    (6ms, 12ms, (1, lab)),
-    (12ms + 18ms, 12ms + 36ms, (1, campus)),
+    (6ms, 12ms, (1, lab_depth)),
+    (12ms + 18ms, 12ms + 36ms, (1, campus_depth)),
     (36ms + 80ms, 36ms + 160ms, (1, whole_group)),
     (160ms, 320ms, (2, whole_group)),
     (320ms, 640ms, (3, whole_group)),
@@ -129,22 +111,22 @@ test "a member asks each zone once, and then the whole group at waits that doubl
 
 test "hearing a zone asked moves a member to the one just outside it" (seed: u8) {
   (asked, shortest, longest, next) = each(
-    (lab, 12ms + 18ms, 12ms + 36ms, (1, campus)),
-    (campus, 36ms + 80ms, 36ms + 160ms, (1, whole_group)),
+    (lab_depth, 12ms + 18ms, 12ms + 36ms, (1, campus_depth)),
+    (campus_depth, 36ms + 80ms, 36ms + 160ms, (1, whole_group)),
     (whole_group, 160ms, 320ms, (2, whole_group)),
   )
-  var rng = random.new(seed), requester = missing_in_lab(edit rng)
+  var rng = random.new(seed), requester = missing_first(in_lab(), edit rng)
   requester.postpone(1, 1, asked, 2, 1ms, in_lab(), edit rng)
   expect shortest <= requester.first_due() - 1ms <= longest
   expect requester.wake(1, 1s, in_lab(), edit rng) == next
 }
 
 test "a request to a zone that a member has left only restarts its wait" (seed: u8) {
-  var rng = random.new(seed), requester = missing_in_lab(edit rng)
-  requester.postpone(1, 1, each(campus, whole_group), 3, 1ms, in_lab(), edit rng)
+  var rng = random.new(seed), requester = missing_first(in_lab(), edit rng)
+  requester.postpone(1, 1, each(campus_depth, whole_group), 3, 1ms, in_lab(), edit rng)
   wait = requester.first_due() - 1ms
 
-  requester.postpone(1, 1, each(lab, campus), 2, 50ms, in_lab(), edit rng)
+  requester.postpone(1, 1, each(lab_depth, campus_depth), 2, 50ms, in_lab(), edit rng)
   expect requester.first_due() == 50ms + wait
   expect requester.wake(1, 1s, in_lab(), edit rng) is some((_, depth)) and depth == whole_group
 }
@@ -153,8 +135,7 @@ test "hearing a request doesn't shorten a wait, though the next zone's is shorte
   // The source is 1ms away, and nobody in the zone has been measured.
   var distances = Distances(1, [0, 7])
   distances.hear(0, peers.status_from(1ms, 0s), 0s)
-  var rng = random.new(seed), requester = Requester(2)
-  requester.learn_of(1, 0s, distances, edit rng)
+  var rng = random.new(seed), requester = missing_first(distances, edit rng)
   wait = requester.first_due()
   expect 200ms <= wait <= 400ms
 
@@ -163,9 +144,12 @@ test "hearing a request doesn't shorten a wait, though the next zone's is shorte
 }
 
 test "duplicates widen their own zone's window, even if they made a member skip that zone" {
-  (asked, spreads) =
-    each((lab, [200, 200, 225]), (campus, [200, 225, 200]), (whole_group, [225, 200, 200]))
-  var rng = random.new(1), requester = missing_in_lab(edit rng)
+  (asked, spreads) = each(
+    (lab_depth, [200, 200, 225]),
+    (campus_depth, [200, 225, 200]),
+    (whole_group, [225, 200, 200]),
+  )
+  var rng = random.new(1), requester = missing_first(in_lab(), edit rng)
   for _ in 0..2 { requester.postpone(1, 1, asked, 2, 1ms, in_lab(), edit rng) }
   requester.receive(1)
 
@@ -178,16 +162,10 @@ test "duplicates widen their own zone's window, even if they made a member skip 
   expect requester.pacers.map(pacer => Int(pacer.spread)) == spreads
 }
 
-fn missing_within(limit: AskLimit?, distances: Distances, edit rng: Rng) -> Requester {
-  var requester = Requester(distances.zones.size, limit)
-  requester.learn_of(1, 0s, distances, edit rng)
-  requester
-}
-
 test "a limit shortens just the waits that pass it, and changes no draw or zone" (seed: u8) {
   limit = each(1ms, 9ms, 40ms, 150ms, 500ms, 1h)
-  var rng = random.new(seed), limited = missing_within(limit, in_lab(), edit rng)
-  var free_rng = random.new(seed), free = missing_within(none, in_lab(), edit free_rng)
+  var rng = random.new(seed), limited = missing_first(in_lab(), edit rng, limit)
+  var free_rng = random.new(seed), free = missing_first(in_lab(), edit free_rng)
   var now = 0s, free_now = 0s
   for _ in 0..10 {
     expect limited.first_due() - now == min(free.first_due() - free_now, limit)
@@ -199,13 +177,13 @@ test "a limit shortens just the waits that pass it, and changes no draw or zone"
 }
 
 test "a request that's heard postpones a timer as far as a new limit" (seed: u8) {
-  var rng = random.new(seed), requester = missing_within(400ms, unmeasured, edit rng)
+  var rng = random.new(seed), requester = missing_first(unmeasured, edit rng, limit: 400ms)
   requester.postpone(1, 1, whole_group, 2, 50ms, unmeasured, edit rng)
   expect requester.first_due() == 450ms
 }
 
 test "a timer that's on its limit is still postponed, since the limit starts again" (seed: u8) {
-  var rng = random.new(seed), requester = missing_within(150ms, unmeasured, edit rng)
+  var rng = random.new(seed), requester = missing_first(unmeasured, edit rng, limit: 150ms)
   for (heard_at, due) in [(0ms, 150ms + 1us), (50ms, 200ms), (50ms, 200ms + 1us), (200ms, 350ms)] {
     requester.postpone(1, 1, whole_group, 2, heard_at, unmeasured, edit rng)
     expect requester.first_due() == due
@@ -213,15 +191,15 @@ test "a timer that's on its limit is still postponed, since the limit starts aga
 }
 
 test "a request to a zone that a member has left starts its limit again too" (seed: u8) {
-  var rng = random.new(seed), limited = missing_within(48ms, in_lab(), edit rng)
-  var free_rng = random.new(seed), free = missing_within(none, in_lab(), edit free_rng)
-  limited.postpone(1, 1, lab, 2, 0ms, in_lab(), edit rng)
-  free.postpone(1, 1, lab, 2, 0ms, in_lab(), edit free_rng)
+  var rng = random.new(seed), limited = missing_first(in_lab(), edit rng, limit: 48ms)
+  var free_rng = random.new(seed), free = missing_first(in_lab(), edit free_rng)
+  limited.postpone(1, 1, lab_depth, 2, 0ms, in_lab(), edit rng)
+  free.postpone(1, 1, lab_depth, 2, 0ms, in_lab(), edit free_rng)
   wait = free.first_due()  // From 30ms to 48ms.
   expect limited.first_due() == wait
 
   for heard_at in [20ms, 25ms, 50ms] {
-    limited.postpone(1, 1, lab, 2, heard_at, in_lab(), edit rng)
+    limited.postpone(1, 1, lab_depth, 2, heard_at, in_lab(), edit rng)
     expect limited.first_due() == heard_at + wait
   }
 }
