@@ -1,5 +1,5 @@
-import ./adapting { PlainWindow }
-import ./peers { status_from }
+import ./adapting { PlainMember }
+import ./peers { campus_zone, lab_zone, status_from }
 
 fn receiver_with(packets: [Packet]) -> Node {
   var node = Node(1, [0], random.new(1))
@@ -77,95 +77,55 @@ test "a duplicate request widens the window, even if the repair overtook it" (is
   expect node.requester.pacers[0].spread == 225
 }
 
-// Member 1 hears from members 0, 2 and 3. Times and distances are round numbers, so that ties
-// occur. If there are zones, member 2 shares both of them, and member 3 the outer one. If the
-// whole group is zone 1, then member 1 is the source.
-test "each zone's windows adapt as a plain version's do, whatever is heard and sent" (seed: u32) {
-  zones: List<Size> = each([0], [0, 10, 11], [1])
-  smallest = zones.size - 1
-  var rng = random.new(seed), zone_rng = random.stream(seed, 1)
-  var node = Node(1, zones, random.new(seed), if each(false, true) { 60ms } else { none })
-  var requests = List.filled(zones.size, PlainWindow(:asker))
-  var repairs = List.filled(zones.size, PlainWindow(if zones == [1] { :source } else { :holder }))
-  var now = 0s, distances = [100ms; 4], longest = List<Duration?>.filled(zones.size, none)
-
-  // The zone of each packet's timer.
-  var depths = Map<Packet, Int>()
-  for _ in 0..600 {
-    now += [0ms, 0ms, 10ms, 10ms, 20ms, 40ms, 200ms][rng.below(7)]
-    for known in 1..=node.highest() {
-      sent = node.wake(known, now) else continue
-      :request(_, attempt, zone) | :repair(_, attempt, zone) =
-        sent else panic("a timer sends one of those")
-      depth = depths[known]
-      edit window = if sent is :request(_, _, _) { requests[depth] } else { repairs[depth] }
-      expect zone == zones[depth] and attempt == window.next_attempt(known)
-      window.note(known, attempt, now, none)
-      if sent is :request(_, _, _) and depth > 0 {
-        depths[known] = join(edit requests, depth - 1, known, now, distances[zones[0]], longest)
-      }
-    }
-
-    sender = [0, 2, 3][rng.below(3)]
-    shared = min([1, 0, 3, 2][sender], zones.size)
-    depth = zone_rng.below(shared)
-    packet = max(node.highest() - 2, 1) + [0, 1, 1, 2, 2, 2, 2, 2, 3, 4][rng.below(10)]
-    attempt = rng.between(1, 3)
-    message: Message = match rng.below(9) {
-      0 => :original(packet)
-      1..=3 => :repair(packet, attempt, zones[depth])
-      4..=7 => :request(packet, attempt, zones[depth])
-      else => {
-        distances[sender] = [5ms, 10ms, 20ms, 100ms][rng.below(4)]
-        for at in 0..shared { longest[at] = max(longest[at] else 0s, distances[sender]) }
-        :status(status_from(distances[sender], now, packet, copy zones[..shared]))
-      }
-    }
-
-    var has_canceled = false
-    for reaction in node.hear(sender, message, now) {
-      match reaction.step {
-        :noticed => {
-          missed = reaction.packet
-          depths[missed] = join(edit requests, smallest, missed, now, distances[zones[0]], longest)
-        }
-        :received => for edit window in requests { window.end(reaction.packet) }
-        :offered => {
-          repairs[depth].begin(packet, now, distances[sender], longest[depth] else 100ms)
-          depths[packet] = depth
-        }
-        :postponed => if depth < depths[packet] {
-          requests[depths[packet]].end(packet)
-          depths[packet] = join(edit requests, depth, packet, now, distances[zones[0]], longest)
-        }
-        :canceled => has_canceled = true
-      }
-    }
-
-    if message is :request(_, _, _) {
-      requests[depth].note(packet, attempt, now, distances[sender])
-      if not node.holds(packet) and depths[packet] == depth and depth > 0 {
-        depths[packet] = join(edit requests, depth - 1, packet, now, distances[zones[0]], longest)
-      }
-    }
-
-    if message is :repair(_, _, _) { repairs[depth].note(packet, attempt, now, distances[sender]) }
-    if has_canceled { repairs[depths[packet]].end(packet) }
-    expect node.requester.pacers.map(pacer => Int(pacer.spread)) == requests.map(one => one.spread)
-    expect node.repairer.pacers.map(pacer => Int(pacer.spread)) == repairs.map(one => one.spread)
-  }
+// The members that member 1 hears from, and how many of its zones each shares if it's in the lab.
+table Peer   | id: NodeId | zones_shared: Size {
+  off_campus | 0          | 1
+  on_campus  | 3          | 2
+  in_lab     | 2          | 3
 }
 
-// Begins a zone's round of requests, and returns its depth.
-fn join(
-  edit windows: List<PlainWindow>,
-  depth: Int,
-  packet: Packet,
-  now: Time,
-  to_source: Duration,
-  longest: [Duration?],
-) -> Int {
-  farthest = longest[depth] else 100ms
-  windows[depth].begin(packet, now, if depth == 0 { to_source } else { farthest }, farthest)
-  depth
+// These are round numbers, so that ties occur. One that's repeated is drawn more often.
+const pauses = [0ms, 0ms, 10ms, 10ms, 20ms, 40ms, 200ms]
+const peer_distances = [5ms, 10ms, 20ms, 100ms]
+const packet_offsets = [0, 1, 1, 2, 2, 2, 2, 2, 3, 4]
+
+// A message that's been drawn. A status shows its sender to be at `distance`.
+data Drawn { sender: NodeId, message: Message, distance: Duration }
+
+// Draws any message that the node could hear, about a packet that's near the highest it knows of.
+fn draw_message(node: Node, now: Time, edit rng: Rng) -> Drawn {
+  peer = Peer.all[rng.below(Peer.all.size)]
+  shared_zones = node.distances.zones.first_items(peer.zones_shared)
+  zone = shared_zones[rng.below(shared_zones.size)]
+  packet = max(node.highest() - 2, 1) + packet_offsets[rng.below(packet_offsets.size)]
+  attempt = rng.between(1, 3)
+  distance = peer_distances[rng.below(peer_distances.size)]
+  message: Message = match rng.below(9) {
+    0 => :original(packet)
+    1..=3 => :repair(packet, attempt, zone)
+    4..=7 => :request(packet, attempt, zone)
+    else => :status(status_from(distance, now, packet, copy shared_zones))
+  }
+
+  Drawn { sender: peer.id, message, distance }
+}
+
+test "each zone's windows adapt as a plain version's do, whatever is heard and sent" (seed: u32) {
+  // Member 1 is a receiver without zones, a receiver in the lab, or the source.
+  zones: Zones = each([0], [0, campus_zone, lab_zone], [1])
+  var node = Node(1, zones, random.new(seed), if each(false, true) { 60ms } else { none })
+  var plain = PlainMember(1, zones), rng = random.new(seed), now = 0s
+  for _ in 0..600 {
+    now += pauses[rng.below(pauses.size)]
+    for packet in 1..=node.highest() {
+      if node.wake(packet, now) is some(sent) { expect sent == plain.send(packet, now) }
+    }
+
+    Drawn { sender, message, distance } = draw_message(node, now, edit rng)
+    if message is :status(status) { plain.measure(sender, distance, status.zones) }
+    plain.hear(sender, message, node.hear(sender, message, now), now)
+
+    expect node.requester.pacers.map(pacer => Int(pacer.spread)) == plain.request_spreads()
+    expect node.repairer.pacers.map(pacer => Int(pacer.spread)) == plain.repair_spreads()
+  }
 }
