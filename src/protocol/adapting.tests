@@ -2,7 +2,7 @@
 // only what the member hears, says and reacts to, and shares no code with it.
 import ./messages { Attempt, Depth, Message, NodeId, Packet, Time, Zone, Zones }
 import ./node { Reaction }
-import ./pacing { Role }
+import ./pacing { Speaker }
 
 // A request or a repair. One that the member sent itself came from no distance.
 data Said { packet: Packet, attempt: Attempt, at: Time, distance: Duration?, had_begun: Bool }
@@ -11,15 +11,15 @@ data Round { packet: Packet, began: Time, distance: Duration, said: List<Said> =
 
 type PlainWindow {
   spread: Int,
-  role: Role,
+  speaker: Speaker,
   round: Round? = none,
   begun: List<Packet> = [],
   history: List<Said> = [],
   judged: Size = 0,  // How much of that came before the window last adapted.
 }
 
-fn PlainWindow.new(role: Role) -> PlainWindow {
-  PlainWindow { spread: if role is :asker { 200 } else { 100 }, role }
+fn PlainWindow.new(speaker: Speaker) -> PlainWindow {
+  PlainWindow { spread: if speaker is :asker { 200 } else { 100 }, speaker }
 }
 
 // The member has joined this zone's round for the packet, whose waits go by `distance`.
@@ -38,11 +38,11 @@ fn PlainWindow.begin(edit self, packet: Packet, now: Time, distance: Duration, f
     @judged = @history.size
     duplicates = noisy.map(one => noisy.count(other => other == one)).max() else 0
     eighths = if duplicates > 8 { 8 } else { duplicates }
-    wanted = if @role is :source {
+    wanted = if @speaker is :source {
       100
     } else if duplicates > 0 {
       @spread * (8 + eighths) / 8
-    } else if @role is :holder and first.at - last.began < last.distance {
+    } else if @speaker is :holder and first.at - last.began < last.distance {
       @spread
     } else if first.at - last.began > last.distance * 8 {
       @spread / 2

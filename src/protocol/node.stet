@@ -24,7 +24,7 @@ pub type Node {
 }
   claim @requester.pacers.size == @repairer.pacers.size == @distances.zones.size
   claim every pacer in @repairer.pacers {
-    pacer.role == if @distances.is_source() { :source } else { :holder }
+    pacer.speaker == if @distances.is_source() { :source } else { :holder }
   }
 
   // Nobody is waiting to repair a packet that they don't have.

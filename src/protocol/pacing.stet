@@ -12,25 +12,32 @@ const max_spread = 100_000  // Wide enough to separate a thousand members at the
 // The part of a wait that isn't random, in distances. It's what lets nearer members go first.
 pub type Lead = Int where 1 <= it <= 2
 
-// Whose waits a Pacer times. The source's answers never adapt, since it may be the only holder, and
-// the duplicates among other holders mustn't delay it then.
-pub type Role = asker | holder | source
+// Whose waits a Pacer times. Until the spread adapts, a request waits from 2 to 4 distances, and an
+// answer from 1 to 2.
+pub table Speaker | lead: Lead | first_spread: Spread {
+  asker           | 2          | 200
+  holder          | 1          | 100
+  source          | 1          | 100
+}
 
 const duplicates_to_double = 8
 const slow_distances = 8  // A round is slow if nobody has spoken after this many distances.
 
 pub type Pacer {
-  pub readonly lead: Lead,
+  pub readonly speaker: Speaker,
   pub readonly spread: Spread,
-  pub readonly role: Role,
   trial: Trial? = none,
   exchanges: Map<Packet, Exchange> = Map(),
   duplicates: Map<Packet, Size> = Map(),  // Those counted since the spread last adapted.
 }
+  // The source's answers never adapt, since it may be the only holder, and the duplicates among
+  // other holders mustn't delay it then.
+  claim if @speaker is :source { @spread == @speaker.first_spread }
+
   // No duplicate is forgotten before it has widened the window, and it can't narrow meanwhile.
   claim every method {
     every packet: Packet {
-      if (old self).counted(packet) > 0 and @role is not :source {
+      if (old self).counted(packet) > 0 and @speaker is not :source {
         (@spread == old @spread and @counted(packet) >= (old self).counted(packet))
           or @spread > old @spread
           or @spread == max_spread
@@ -56,9 +63,7 @@ type Exchange {
 // A message with a higher attempt than any that this member had sent or heard for its packet.
 type Opening { at: Time, attempt: Attempt }
 
-pub fn Pacer.new(lead: Lead, spread: Spread, role: Role = :asker) -> Pacer {
-  Pacer { lead, spread, role }
-}
+pub fn Pacer.new(speaker: Speaker) -> Pacer { Pacer { speaker, spread: speaker.first_spread } }
 
 // The packet on trial, if nobody has spoken in its round yet. No other trial begins meanwhile.
 pub spec fn Pacer.waiting_on(self) -> Packet? {
@@ -76,15 +81,15 @@ spec fn Pacer.counted(self, packet: Packet) -> Int { @duplicates.get(packet) els
 
 // The longest wait that can be drawn.
 pub spec fn Pacer.longest(self, distance: Distance) -> Duration {
-  distance * @lead + distance * @spread / 100
+  distance * @speaker.lead + distance * @spread / 100
 }
 
 pub fn Pacer.draw(self, distance: Distance, edit rng: Rng) -> Duration {
   claim result > 0s
-  claim distance * @lead <= result <= @longest(distance)
+  claim distance * @speaker.lead <= result <= @longest(distance)
 
   width = distance * @spread / 100
-  distance * @lead + rng.between(0, width.micros()) * 1us
+  distance * @speaker.lead + rng.between(0, width.micros()) * 1us
 }
 
 // Call this before the first wait for a packet is drawn. Once the last trial's duplicates have had
@@ -112,7 +117,9 @@ pub fn Pacer.begin_round(
 
   // Once a trial is over, any packet's duplicate widens the window, and the count starts afresh.
   claim every other: Packet {
-    if old @trial is not none and not (old self).is_busy(now, farthest) and @role is not :source {
+    if old @trial is not none
+        and not (old self).is_busy(now, farthest)
+        and @speaker is not :source {
       @counted(other) == 0
         and ((old self).counted(other) == 0 or @spread > old @spread or @spread == max_spread)
     }
@@ -175,10 +182,10 @@ pub fn Pacer.end_round(edit self, packet: Packet) {
 
 // The spread that follows a trial in which nobody spoke for as long as `silence`.
 fn Pacer.spread_after(self, duplicates: Size, silence: Duration, distance: Distance) -> Spread {
-  match @role {
+  match @speaker {
     :source => @spread
     // A repair that came before this holder could have answered says nothing about its window.
-    :holder if duplicates == 0 and silence < distance * @lead => @spread
+    :holder if duplicates == 0 and silence < distance * @speaker.lead => @spread
     :holder | :asker => adapted(@spread, duplicates, was_slow: silence > distance * slow_distances)
   }
 }

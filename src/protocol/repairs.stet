@@ -2,11 +2,7 @@
 import random { Rng }
 import ./distances { Distance, Distances, crossed_in_flight }
 import ./messages { Attempt, Depth, NodeId, Packet, Time }
-import ./pacing { Pacer, Role }
-
-// An answer waits from 1 to 2 times the distance to the asker, until the spread adapts.
-const lead = 1
-const first_spread = 100
+import ./pacing { Pacer, Speaker }
 
 // A repair that's waiting its turn, and the zone that it will go to.
 pub data Answer { due: Time, depth: Depth }
@@ -16,8 +12,6 @@ pub type Repairer {
   repaired_at: Map<Packet, Time> = Map(),  // When a repair was last sent or heard, in any zone.
   pub readonly pacers: List<Pacer>,        // By depth.
 }
-  claim every pacer in @pacers { pacer.lead == lead }
-  claim every pacer in @pacers { pacer.role is not :source or pacer.spread == first_spread }
   claim every _, answer in @pending { answer.depth < @pacers.size }
 
   // A pacer only waits for a repair that's still to come, or it could stop adapting for good.
@@ -25,8 +19,8 @@ pub type Repairer {
     if pacer.waiting_on() is some(packet) { @pending.get(packet)?.depth == depth }
   }
 
-pub fn Repairer.new(zone_count: Size, role: Role = :holder) -> Repairer {
-  Repairer { pacers: List.filled(zone_count, Pacer(lead, first_spread, role)) }
+pub fn Repairer.new(zone_count: Size, speaker: Speaker) -> Repairer {
+  Repairer { pacers: List.filled(zone_count, Pacer(speaker)) }
 }
 
 pub fn Repairer.answer(self, packet: Packet) -> Answer? { @pending.get(packet) }

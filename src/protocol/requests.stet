@@ -4,10 +4,6 @@ import ./distances { Distance, Distances, crossed_in_flight }
 import ./messages { Attempt, Depth, NodeId, Packet, Time, whole_group }
 import ./pacing { Pacer }
 
-// A zone's first wait is from 2 to 4 spans, until the spread adapts.
-const lead = 2
-const first_spread = 200
-
 // A zone that's been asked has this many of its spans to answer, before the next one's wait begins.
 const spans_to_answer = 4
 
@@ -36,7 +32,7 @@ pub type Requester {
   pub readonly limit: AskLimit?,
 }
   claim @highest >= 0 and @pacers.size > 0
-  claim every pacer in @pacers { pacer.lead == lead and pacer.role is :asker }
+  claim every pacer in @pacers { pacer.speaker is :asker }
   claim every packet, want in @wants { packet <= @highest and want.depth < @pacers.size }
 
   // With a limit, every timer has a deadline, and is never set past it.
@@ -64,7 +60,7 @@ pub type Requester {
 pub fn Requester.new(zone_count: Size, limit: AskLimit? = none) -> Requester {
   require zone_count > 0
 
-  Requester { pacers: List.filled(zone_count, Pacer(lead, first_spread)), limit }
+  Requester { pacers: List.filled(zone_count, Pacer(:asker)), limit }
 }
 
 fn Requester.smallest_zone(self) -> Depth { @pacers.size - 1 }
