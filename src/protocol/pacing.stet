@@ -1,5 +1,10 @@
 // Randomized waits that grow with distance, and adapt to the duplicates that they let through.
 // For each of its zones, a member has one Pacer for its requests and another for its repairs.
+//
+// A round is one member's part in one zone's requests, or repairs, for one packet. It begins when
+// the member starts to wait its turn there. Any number of rounds may be going on, and the
+// duplicates of all of them are counted, but only one at a time is timed. The spread adapts when
+// that one is over.
 import random { Rng }
 import ./distances { Distance, crossed_in_flight }
 import ./messages { Attempt, Packet, Time }
@@ -26,8 +31,8 @@ const slow_distances = 8  // A round is slow if nobody has spoken after this man
 pub type Pacer {
   pub readonly speaker: Speaker,
   pub readonly spread: Spread,
-  trial: Trial? = none,
-  exchanges: Map<Packet, Exchange> = Map(),
+  timed: TimedRound? = none,
+  records: Map<Packet, PacketRecord> = Map(),
   duplicates: Map<Packet, Size> = Map(),  // Those counted since the spread last adapted.
 }
   // The source's answers never adapt, since it may be the only holder, and the duplicates among
@@ -45,19 +50,19 @@ pub type Pacer {
     }
   }
 
-// The round that decides when the spread adapts, and whether it was slow. There's one at a time, or
-// else a burst of losses, all timed with the same spread, would correct it many times over.
-type Trial {
+// The round that decides when the spread adapts, and whether it was slow. If every round did, a
+// burst of losses, all drawn from the same spread, would correct it many times over.
+type TimedRound {
   packet: Packet,
   began: Time,
   distance: Distance,
-  first: Time? = none,  // When this member sent or heard the round's first message.
+  first_message_at: Time? = none,  // When this member first sent or heard one in this round.
 }
 
-// What's remembered of each packet, whether or not it's on trial.
-type Exchange {
+// What it takes to number a packet's attempts and to spot its duplicates. It outlasts any round.
+type PacketRecord {
   latest: Opening? = none,
-  has_begun: Bool = false,  // Whether this member has ever begun a round for it.
+  has_had_round: Bool = false,  // Its duplicates only count from then on.
 }
 
 // A message with a higher attempt than any that this member had sent or heard for its packet.
@@ -65,15 +70,15 @@ type Opening { at: Time, attempt: Attempt }
 
 pub fn Pacer.new(speaker: Speaker) -> Pacer { Pacer { speaker, spread: speaker.first_spread } }
 
-// The packet on trial, if nobody has spoken in its round yet. No other trial begins meanwhile.
+// The timed round's packet, if nobody has spoken in it yet. No other round is timed meanwhile.
 pub spec fn Pacer.waiting_on(self) -> Packet? {
-  if @trial is some(trial) and trial.first is none { trial.packet } else { none }
+  if @timed is some(round) and round.first_message_at is none { round.packet } else { none }
 }
 
-// Whether the trial's round could still bring a duplicate.
+// Whether the timed round could still bring a duplicate.
 pub spec fn Pacer.is_busy(self, now: Time, farthest: Distance) -> Bool {
-  @trial is some(trial)
-    and if trial.first is some(first) { now - first <= farthest * 2 } else { true }
+  @timed is some(round)
+    and if round.first_message_at is some(first) { now - first <= farthest * 2 } else { true }
 }
 
 // The duplicates that a packet has drawn since the spread last adapted.
@@ -92,9 +97,9 @@ pub fn Pacer.draw(self, distance: Distance, edit rng: Rng) -> Duration {
   distance * @speaker.lead + rng.between(0, width.micros()) * 1us
 }
 
-// Call this before the first wait for a packet is drawn. Once the last trial's duplicates have had
-// time to arrive, it adapts the spread to them, and makes this packet's round the next trial.
-pub fn Pacer.begin_round(
+// Call this before the first wait for a packet is drawn, so that it's drawn from the adapted
+// spread. The new round is timed unless another still is.
+pub fn Pacer.adapt_and_begin_round(
   edit self,
   packet: Packet,
   now: Time,
@@ -103,21 +108,25 @@ pub fn Pacer.begin_round(
 ) {
   // A burst of losses corrects the spread once.
   claim if (old self).is_busy(now, farthest) {
-    self == Pacer { ..old self, exchanges: @exchanges }
+    self == Pacer { ..old self, records: @records }
   } else {
     @waiting_on() == packet
   }
 
   // Even in a burst the round is remembered, and nothing else changes about any packet.
   claim every other: Packet {
-    was = (old @exchanges).get(other)
-    @exchanges.get(other)
-      == if other == packet { Exchange { ..(was else Exchange {}), has_begun: true } } else { was }
+    was = (old @records).get(other)
+    @records.get(other)
+      == if other == packet {
+        PacketRecord { ..(was else PacketRecord {}), has_had_round: true }
+      } else {
+        was
+      }
   }
 
-  // Once a trial is over, any packet's duplicate widens the window, and the count starts afresh.
+  // Once the timed round is over, any packet's duplicate widens the window, and the count restarts.
   claim every other: Packet {
-    if old @trial is not none
+    if old @timed is not none
         and not (old self).is_busy(now, farthest)
         and @speaker is not :source {
       @counted(other) == 0
@@ -125,24 +134,28 @@ pub fn Pacer.begin_round(
     }
   }
 
-  @exchanges.get_or_insert(packet, Exchange {}).has_begun = true
-  if @trial is some(trial) {
-    first = trial.first else return
-    if crossed_in_flight(first, now, farthest) { return }
+  @adapt_if_due(now, farthest)
+  @records.get_or_insert(packet, PacketRecord {}).has_had_round = true
+  if @timed is none { @timed = TimedRound { packet, began: now, distance } }
+}
 
-    most = @duplicates.values().max() else 0
-    @spread = @spread_after(most, first - trial.began, trial.distance)
-    @duplicates = Map()
-  }
+// The timed round is over once someone has spoken, and any duplicates have had time to arrive.
+fn Pacer.adapt_if_due(edit self, now: Time, farthest: Distance) {
+  round = @timed else return
+  first = round.first_message_at else return
+  if crossed_in_flight(first, now, farthest) { return }
 
-  @trial = Trial { packet, began: now, distance }
+  most = @duplicates.values().max() else 0
+  @spread = @spread_after(most, first - round.began, round.distance)
+  @duplicates = Map()
+  @timed = none
 }
 
 // Returns the number for the message that this member is sending.
 pub fn Pacer.note_sent(edit self, packet: Packet, now: Time) -> Attempt {
-  edit exchange = @exchanges.get_or_insert(packet, Exchange {})
-  attempt = (exchange.latest?.attempt else 0) + 1
-  exchange.latest = Opening { at: now, attempt }
+  edit record = @records.get_or_insert(packet, PacketRecord {})
+  attempt = (record.latest?.attempt else 0) + 1
+  record.latest = Opening { at: now, attempt }
   @break_silence(packet, now)
   attempt
 }
@@ -158,29 +171,31 @@ pub fn Pacer.note_heard(
 
   // Time alone can't tell a duplicate from a retry, since members that are far from this one may be
   // near each other.
-  edit exchange = @exchanges.get_or_insert(packet, Exchange {})
-  if exchange.latest is some(latest) and attempt <= latest.attempt {
-    if exchange.has_begun and crossed_in_flight(latest.at, now, to_sender) {
+  edit record = @records.get_or_insert(packet, PacketRecord {})
+  if record.latest is some(latest) and attempt <= latest.attempt {
+    if record.has_had_round and crossed_in_flight(latest.at, now, to_sender) {
       @duplicates.get_or_insert(packet, 0) += 1
     }
   } else {
-    exchange.latest = Opening { at: now, attempt }
+    record.latest = Opening { at: now, attempt }
   }
 }
 
 fn Pacer.break_silence(edit self, packet: Packet, now: Time) {
-  if edit @trial is some(trial) and trial.packet == packet and trial.first is none {
-    trial.first = now
+  if edit @timed is some(round) and round.packet == packet and round.first_message_at is none {
+    round.first_message_at = now
   }
 }
 
-// A trial that ended before anyone spoke says nothing about the spread. Any duplicates that have
-// been counted are kept for the next one.
+// The member has stopped waiting its turn. If nobody had spoken, the round says nothing about the
+// spread, so it's no longer timed. Any duplicates that have been counted are kept for the next one.
 pub fn Pacer.end_round(edit self, packet: Packet) {
-  if @trial is some(trial) and trial.packet == packet and trial.first is none { @trial = none }
+  if @timed is some(round) and round.packet == packet and round.first_message_at is none {
+    @timed = none
+  }
 }
 
-// The spread that follows a trial in which nobody spoke for as long as `silence`.
+// The spread that follows a timed round in which nobody spoke for as long as `silence`.
 fn Pacer.spread_after(self, duplicates: Size, silence: Duration, distance: Distance) -> Spread {
   match @speaker {
     :source => @spread

@@ -2,12 +2,12 @@ fn asker_with(spread: Spread) -> Pacer { Pacer { speaker: :asker, spread } }
 
 // Plays a round among members that are all 10ms apart, in which some of them speak at once.
 fn Pacer.play(edit self, packet: Packet, at: Time, voices: Size, after: Duration = 25ms) {
-  @begin_round(packet, at, 10ms, 10ms)
+  @adapt_and_begin_round(packet, at, 10ms, 10ms)
   for _ in 0..voices { @note_heard(packet, 1, at + after, 10ms) }
 }
 
 fn Pacer.next_spread(edit self) -> Spread {
-  @begin_round(99, 1h, 10ms, 10ms)
+  @adapt_and_begin_round(99, 1h, 10ms, 10ms)
   @spread
 }
 
@@ -61,7 +61,7 @@ test "a burst of losses corrects the spread once" {
   expect pacer.next_spread() == 1600
 }
 
-test "a silent round changes nothing, and doesn't hold up the next trial" {
+test "a silent round changes nothing, and doesn't stop the next from being timed" {
   var pacer = asker_with(800)
   pacer.play(1, 0s, 0)
   pacer.end_round(1)

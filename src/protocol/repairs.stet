@@ -75,7 +75,7 @@ pub fn Repairer.offer(
   if @repaired_at.get(packet) is some(at) and crossed_in_flight(at, now, to_asker) { return false }
 
   edit pacer = @pacers[asked]
-  pacer.begin_round(packet, now, to_asker, distances.farthest(asked))
+  pacer.adapt_and_begin_round(packet, now, to_asker, distances.farthest(asked))
   @pending[packet] = Answer { due: now + pacer.draw(to_asker, edit rng), depth: asked }
   true
 }

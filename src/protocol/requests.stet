@@ -15,14 +15,14 @@ type Backoff = Int where 1 <= it <= max_backoff
 pub type AskLimit = Duration where it >= 1ms
 
 // A missing packet's timer, and the zone that it will ask. Only the whole group is asked more than
-// once. There, a round is one request, and any others within a round trip of it.
+// once. A request there doubles the wait, unless it crossed the last one that did.
 type Want {
   due: Time,
   wait: Duration,   // As it was drawn, even if the deadline cut it short.
   deadline: Time?,  // When the limit runs out, if there is one.
   depth: Depth,
   backoff: Backoff = 1,
-  round_began: Time? = none,
+  doubled_at: Time? = none,
 }
 
 pub type Requester {
@@ -46,14 +46,14 @@ pub type Requester {
 
   // Only requests to the whole group double a wait.
   claim every _, want in @wants {
-    want.depth == whole_group or (want.backoff == 1 and want.round_began is none)
+    want.depth == whole_group or (want.backoff == 1 and want.doubled_at is none)
   }
 
-  // A pacer never waits for a request that has been made already, or that will never be made.
-  // The first would spoil its count of duplicates, and the second would stop it adapting for good.
+  // A pacer only waits for a packet's first request to its zone, and only while that's still to
+  // come. Otherwise it would mistime the round, or stop adapting for good.
   claim every depth, pacer in @pacers {
     if pacer.waiting_on() is some(packet) {
-      @wants.get(packet) is some(want) and want.depth == depth and want.round_began is none
+      @wants.get(packet) is some(want) and want.depth == depth and want.doubled_at is none
     }
   }
 
@@ -113,7 +113,7 @@ pub fn Requester.learn_of(edit self, highest: Int, now: Time, distances: Distanc
 
     @highest += 1
     span = distances.span(depth)
-    @pacers[depth].begin_round(@highest, now, span, distances.farthest(depth))
+    @pacers[depth].adapt_and_begin_round(@highest, now, span, distances.farthest(depth))
     wait = @pacers[depth].draw(span, edit rng)
     @wants[@highest] = Want { due: no_later(now + wait, deadline), wait, deadline, depth }
   }
@@ -154,8 +154,8 @@ pub fn Requester.postpone(
   if asked < want.depth { want.move_to(asked, packet, now, distances, edit @pacers) }
   @pacers[asked].note_heard(packet, attempt, now, to_asker)
 
-  is_same_round = want.round_began is some(began) and crossed_in_flight(began, now, to_asker)
-  if asked == want.depth and not is_same_round {
+  has_crossed = want.doubled_at is some(began) and crossed_in_flight(began, now, to_asker)
+  if asked == want.depth and not has_crossed {
     wait = want.advance(packet, now, distances, edit @pacers, edit rng)
     want.wait = max(want.wait, wait)
   }
@@ -204,8 +204,8 @@ pub fn Requester.wake(
 
 fn no_later(due: Time, deadline: Time?) -> Time { min(due, deadline else due) }
 
-// The present zone has just been asked. Moves to the next one out, or to the whole group's next
-// round, and draws a wait for that.
+// The present zone has just been asked. Moves to the next one out, or doubles the whole group's
+// window, and draws a wait from that.
 fn Want.advance(
   edit self,
   packet: Packet,
@@ -216,7 +216,7 @@ fn Want.advance(
 ) -> Duration {
   asked_span = distances.span(@depth)
   if @depth == whole_group {
-    @round_began = now
+    @doubled_at = now
     @backoff = min(@backoff * 2, max_backoff)
     return pacers[whole_group].draw(asked_span, edit rng) * @backoff
   }
@@ -235,7 +235,7 @@ fn Want.move_to(
   edit pacers: List<Pacer>,
 ) {
   pacers[@depth].end_round(packet)
-  pacers[depth].begin_round(packet, now, distances.span(depth), distances.farthest(depth))
+  pacers[depth].adapt_and_begin_round(packet, now, distances.span(depth), distances.farthest(depth))
   @depth = depth
 }
 
@@ -251,7 +251,7 @@ pub spec fn Requester.has_noticed(self, packet: Packet, now: Time, distances: Di
   @wants.get(packet) is some(want)
     and want.depth == depth
     and want.backoff == 1
-    and want.round_began is none
+    and want.doubled_at is none
     and distances.span(depth) * 2 <= want.wait <= @longest_first_wait(depth, distances)
     and @has_started(want, now)
 }
@@ -279,9 +279,9 @@ spec fn Requester.has_started(self, want: Want, now: Time) -> Bool {
   want.deadline == now + limit and want.due == now + min(want.wait, limit)
 }
 
-// Someone else has just asked, so a whole wait begins again. Within a round, or if this member has
-// moved beyond that zone, it's as long as the last one. Otherwise it's from the next window, unless
-// the last one was longer. Only the deadline can cut it short.
+// Someone else has just asked, so a whole wait begins again. If it crossed the last doubling, or if
+// this member has moved beyond that zone, it's as long as the last one. Otherwise it's from the
+// next window, unless the last one was longer. Only the deadline can cut it short.
 pub spec fn Requester.has_held_back(
   self,
   before: Requester,
@@ -300,8 +300,8 @@ pub spec fn Requester.has_held_back(
   if want.deadline != @deadline_after_hearing(was, now, reveals_loss) { return false }
 
   if was is some(last) {
-    is_same_round = last.round_began is some(began) and now - began <= distances.to(asker) * 2
-    if is_same_round or asked > last.depth {
+    has_crossed = last.doubled_at is some(began) and now - began <= distances.to(asker) * 2
+    if has_crossed or asked > last.depth {
       return want == Want { ..last, due: want.due, deadline: want.deadline }
     }
   }
@@ -341,12 +341,12 @@ spec fn Requester.next_window(
   (span * 4 + distances.span(asked - 1) * 2, span * 4 + @longest_first_wait(asked - 1, distances))
 }
 
-// A request to a zone leads to the one just outside. In the whole group, each round's window is
+// A request to a zone leads to the one just outside. In the whole group, each window is
 // twice the last one's, up to 64 times the first.
 spec fn follows_request(want: Want, was: Want?, asked: Depth, now: Time) -> Bool {
   if asked != whole_group { return want.depth == asked - 1 and want.backoff == 1 }
 
   want.depth == whole_group
-    and want.round_began == now
+    and want.doubled_at == now
     and want.backoff == min((was?.backoff else 1) * 2, 64)
 }
