@@ -4,7 +4,7 @@ import random { Rng }
 import ./distances { Distances }
 import ./messages { Message, NodeId, Packet, Status, Time, Zones, end_of_time, whole_group }
 import ./repairs { Repairer }
-import ./requests { AskLimit, Requester }
+import ./requests { AskLimit, Request, Requester }
 
 // What a message made a member do about one packet. Its timer may have changed, so ask `due` again.
 pub data Reaction { packet: Packet, step: Step }
@@ -122,10 +122,10 @@ pub fn Node.hear(edit self, sender: NodeId, message: Message, now: Time) -> List
   }
 
   // And not by a moment, nor without end, but for a whole wait from now, or until its deadline.
-  claim if message is :request(packet, _, zone) and not (old self).holds(packet) {
-    asked = @distances.depth_of(zone)
-    is_new = packet > (old self).highest()
-    @requester.has_held_back(old @requester, packet, asked, sender, now, @distances, is_new)
+  claim if message is :request(packet, attempt, zone) and not (old self).holds(packet) {
+    request = Request { packet, attempt, depth: @distances.depth_of(zone), asker: sender }
+    @requester.has_held_back(old @requester, request, now, @distances)
+      and @requester.has_restarted_limit(old @requester, packet, now)
   }
 
   // The request gets time to be answered, however little of the limit was left when it was heard.
@@ -221,26 +221,13 @@ pub fn Node.hear(edit self, sender: NodeId, message: Message, now: Time) -> List
       }
     }
     :request(packet, attempt, zone) => {
-      asked = @distances.depth_of(zone)
-      reveals_loss = packet > @highest()
-      @learn_of(packet, now, edit reactions)
-      if not @holds(packet) {
-        @requester.postpone(
-          packet,
-          attempt,
-          asked,
-          sender,
-          now,
-          @distances,
-          edit @rng,
-          reveals_loss,
-        )
+      depth = @distances.depth_of(zone)
+      add_notices(edit reactions, @highest(), packet)
+      request = Request { packet, attempt, depth, asker: sender }
+      if @requester.hear(request, now, @distances, edit @rng) {
         reactions.push(Reaction { packet, step: :postponed })
-      } else {
-        @requester.note_late_request(packet, attempt, asked, now, @distances.to(sender))
-        if @repairer.offer(packet, asked, sender, now, @distances, edit @rng) {
-          reactions.push(Reaction { packet, step: :offered })
-        }
+      } else if @repairer.offer(packet, depth, sender, now, @distances, edit @rng) {
+        reactions.push(Reaction { packet, step: :offered })
       }
     }
     :status(status) => {
@@ -322,33 +309,7 @@ pub fn Node.wake(edit self, packet: Packet, now: Time) -> Message? {
 }
 
 fn Node.learn_of(edit self, highest: Int, now: Time, edit reactions: List<Reaction>) {
-  claim every packet: Packet {
-    if (old self).highest() < packet <= highest { mentions(reactions, packet) }
-  }
-
-  claim every reaction: Reaction {
-    reactions.count_of(reaction)
-      == (old reactions).count_of(reaction) + notices(reaction, (old self).highest(), highest)
-  }
-
-  claim answers_added(reactions) == answers_added(old reactions)
-  claim packets_added(reactions) == packets_added(old reactions)
-
-  for before in @highest()..highest {
-    invariant answers_added(reactions) == answers_added(old reactions)
-    invariant packets_added(reactions) == packets_added(old reactions)
-    invariant every packet: Packet {
-      if @highest() < packet <= before { mentions(reactions, packet) }
-    }
-
-    invariant every reaction: Reaction {
-      reactions.count_of(reaction)
-        == (old reactions).count_of(reaction) + notices(reaction, @highest(), before)
-    }
-
-    reactions.push(Reaction { packet: before + 1, step: :noticed })
-  }
-
+  add_notices(edit reactions, @highest(), highest)
   @requester.learn_of(highest, now, @distances, edit @rng)
 }
 
@@ -356,6 +317,36 @@ fn Node.receive(edit self, packet: Packet, now: Time, edit reactions: List<React
   @learn_of(packet - 1, now, edit reactions)
   if not @holds(packet) { reactions.push(Reaction { packet, step: :received }) }
   @requester.receive(packet)
+}
+
+// Tells the driver that the packets after `known` and up to `highest` are missing.
+fn add_notices(edit reactions: List<Reaction>, known: Int, highest: Int) {
+  claim every packet: Packet {
+    if known < packet <= highest { mentions(reactions, packet) }
+  }
+
+  claim every reaction: Reaction {
+    reactions.count_of(reaction)
+      == (old reactions).count_of(reaction) + notices(reaction, known, highest)
+  }
+
+  claim answers_added(reactions) == answers_added(old reactions)
+  claim packets_added(reactions) == packets_added(old reactions)
+
+  for before in known..highest {
+    invariant answers_added(reactions) == answers_added(old reactions)
+    invariant packets_added(reactions) == packets_added(old reactions)
+    invariant every packet: Packet {
+      if known < packet <= before { mentions(reactions, packet) }
+    }
+
+    invariant every reaction: Reaction {
+      reactions.count_of(reaction)
+        == (old reactions).count_of(reaction) + notices(reaction, known, before)
+    }
+
+    reactions.push(Reaction { packet: before + 1, step: :noticed })
+  }
 }
 
 pub spec fn answers_added(reactions: [Reaction]) -> Int {

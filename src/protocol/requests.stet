@@ -14,6 +14,9 @@ type Backoff = Int where 1 <= it <= max_backoff
 // How soon a member has to ask for a missing packet, and then to ask again.
 pub type AskLimit = Duration where it >= 1ms
 
+// Another member's request, with the depth of the zone that it asked.
+pub data Request { packet: Packet, attempt: Attempt, depth: Depth, asker: NodeId }
+
 // A missing packet's timer, and the zone that it will ask. Only the whole group is asked more than
 // once. A request there doubles the wait, unless it crossed the last one that did.
 type Want {
@@ -126,60 +129,65 @@ pub fn Requester.receive(edit self, packet: Packet) {
   if @wants.swap_remove(packet) is some(want) { @pacers[want.depth].end_round(packet) }
 }
 
-// Holds back this member's own request, since someone else has asked. `reveals_loss` says that it
-// only noticed the loss by hearing that.
-pub fn Requester.postpone(
+// Someone else has asked for a packet. If it's missing here, holds back this member's own request
+// and returns true.
+pub fn Requester.hear(
   edit self,
-  packet: Packet,
-  attempt: Attempt,
-  asked: Depth,
-  asker: NodeId,
+  request: Request,
   now: Time,
   distances: Distances,
   edit rng: Rng,
-  reveals_loss: Bool = false,
-) {
-  require asked < @pacers.size, distances.zones.size == @pacers.size
+) -> Bool {
+  require request.depth < @pacers.size, distances.zones.size == @pacers.size
 
-  claim if (old self).due(packet) is not none {
-    @has_held_back(old self, packet, asked, asker, now, distances, reveals_loss)
+  claim result == not (old self).holds(request.packet)
+  claim if result { @has_held_back(old self, request, now, distances) }
+  claim if result { @has_restarted_limit(old self, request.packet, now) }
+
+  packet = request.packet
+  if packet > @highest {
+    // The request itself reveals the loss, so the first wait and the limit both start here.
+    @learn_of(packet, now, distances, edit rng)
+  } else if edit @wants.get(packet) is some(want) {
+    // It stands in for this member's own, so the limit starts again, with room to postpone the
+    // timer.
+    if @limit is some(limit) { want.deadline = max(now + limit, want.due + 1us) }
+  } else {
+    // If the packet was missing a moment ago, this may be a duplicate which the repair overtook.
+    @pacers[request.depth].note_heard(packet, request.attempt, now, distances.to(request.asker))
+    return false
   }
 
-  claim every other: Packet { other == packet or @has_same_timer(old self, other) }
+  @postpone(request, now, distances, edit rng)
+  true
+}
+
+// Starts a missing packet's wait again, within the deadline that it has.
+fn Requester.postpone(edit self, request: Request, now: Time, distances: Distances, edit rng: Rng) {
+  require request.depth < @pacers.size, distances.zones.size == @pacers.size
+  proved require @wants.has(request.packet)
+
+  claim @has_held_back(old self, request, now, distances)
+  claim @deadline(request.packet) == (old self).deadline(request.packet)
+  claim every other: Packet { other == request.packet or @has_same_timer(old self, other) }
   claim @pacers.size == old @pacers.size and @limit == old @limit
   claim @pacers[@smallest_zone()].spread == (old @pacers)[@smallest_zone()].spread
 
-  edit want = @wants.get(packet) else return
-  to_asker = distances.to(asker)
+  (packet, asked) = (request.packet, request.depth)
+  edit want = @wants[packet]
+  to_asker = distances.to(request.asker)
   if asked < want.depth { want.move_to(asked, packet, now, distances, edit @pacers) }
-  @pacers[asked].note_heard(packet, attempt, now, to_asker)
+  @pacers[asked].note_heard(packet, request.attempt, now, to_asker)
 
-  has_crossed = want.doubled_at is some(began) and crossed_in_flight(began, now, to_asker)
+  has_crossed = want.doubled_at is some(at) and crossed_in_flight(at, now, to_asker)
   if asked == want.depth and not has_crossed {
     wait = want.advance(packet, now, distances, edit @pacers, edit rng)
     want.wait = max(want.wait, wait)
   }
 
-  // The request that was heard stands in for this member's own, so the limit starts again, with
-  // room to postpone the timer. For a new loss, it has only just started.
-  if @limit is some(limit) and not reveals_loss { want.deadline = max(now + limit, want.due + 1us) }
-
   // The wait starts again from now. Adding it to what's left would let a neighbor who asks often
   // put this request off without limit.
   want.due = no_later(max(now + want.wait, want.due + 1us), want.deadline)
-}
-
-// Someone has asked for a packet that this member holds. If it was missing here a moment ago, that
-// may be a duplicate which the repair overtook.
-pub fn Requester.note_late_request(
-  edit self,
-  packet: Packet,
-  attempt: Attempt,
-  asked: Depth,
-  now: Time,
-  to_asker: Distance,
-) {
-  @pacers[asked].note_heard(packet, attempt, now, to_asker)
 }
 
 // If it's time to ask for the packet, sets the timer to ask again, and returns the request's number
@@ -285,22 +293,19 @@ spec fn Requester.has_started(self, want: Want, now: Time) -> Bool {
 pub spec fn Requester.has_held_back(
   self,
   before: Requester,
-  packet: Packet,
-  asked: Depth,
-  asker: NodeId,
+  request: Request,
   now: Time,
   distances: Distances,
-  reveals_loss: Bool,
 ) -> Bool {
-  want = @wants.get(packet) else return false
-  was = before.wants.get(packet)
+  want = @wants.get(request.packet) else return false
+  was = before.wants.get(request.packet)
+  asked = request.depth
   restart = now + want.wait
   if want.due < restart and want.due != want.deadline { return false }
   if want.due > max(restart, was?.due else restart) + 1us { return false }
-  if want.deadline != @deadline_after_hearing(was, now, reveals_loss) { return false }
 
   if was is some(last) {
-    has_crossed = last.doubled_at is some(began) and now - began <= distances.to(asker) * 2
+    has_crossed = last.doubled_at is some(at) and now - at <= distances.to(request.asker) * 2
     if has_crossed or asked > last.depth {
       return want == Want { ..last, due: want.due, deadline: want.deadline }
     }
@@ -315,11 +320,15 @@ pub spec fn Requester.has_held_back(
 }
 
 // Every request starts the limit again, which then ends after a timer that was already running.
-spec fn Requester.deadline_after_hearing(self, was: Want?, now: Time, reveals_loss: Bool) -> Time? {
-  limit = try @limit
-  last = was else return now + limit
-  if reveals_loss { return last.deadline }
-  max(now + limit, last.due + 1us)
+pub spec fn Requester.has_restarted_limit(
+  self,
+  before: Requester,
+  packet: Packet,
+  now: Time,
+) -> Bool {
+  limit = @limit else return @deadline(packet) is none
+  was_due = before.due(packet) else return @deadline(packet) == now + limit
+  @deadline(packet) == max(now + limit, was_due + 1us)
 }
 
 spec fn Requester.longest_first_wait(self, depth: Depth, distances: Distances) -> Duration {

@@ -7,6 +7,11 @@ fn missing_first(distances: Distances, edit rng: Rng, limit: AskLimit? = none) -
   requester
 }
 
+// Another member's first attempt at a packet.
+fn request_from(asker: NodeId, depth: Depth = whole_group, packet: Packet = 1) -> Request {
+  Request { packet, attempt: 1, depth, asker }
+}
+
 fn Requester.first_due(self) -> Time { @due(1) else panic("packet 1 is missing") }
 
 test "a gap is asked for after two to four distances, until it's filled" (seed: u8) {
@@ -34,24 +39,24 @@ test "unanswered requests go on, at waits that double up to a limit" (seed: u8) 
 
 test "a request that's heard lengthens the wait, and its duplicates don't double it" (seed: u8) {
   var rng = random.new(seed), requester = missing_first(unmeasured, edit rng)
-  requester.postpone(1, 1, whole_group, 2, 50ms, unmeasured, edit rng)
+  expect requester.hear(request_from(2), 50ms, unmeasured, edit rng)
   wait = requester.first_due() - 50ms
   expect 400ms <= wait <= 800ms
 
   for asker in 3..50 {
-    requester.postpone(1, 1, whole_group, asker, 201ms + asker * 1ms, unmeasured, edit rng)
+    expect requester.hear(request_from(asker), 201ms + asker * 1ms, unmeasured, edit rng)
   }
 
   expect requester.first_due() == 250ms + wait
 
-  requester.postpone(1, 1, whole_group, 2, 251ms, unmeasured, edit rng)
+  expect requester.hear(request_from(2), 251ms, unmeasured, edit rng)
   expect 800ms <= requester.first_due() - 251ms <= 1600ms
 }
 
 test "a thousand rounds of a neighbor's requests don't pile up" (seed: u8) {
   var rng = random.new(seed), requester = missing_first(unmeasured, edit rng)
   for round in 0..=1000 {
-    requester.postpone(1, 1, whole_group, 2, round * 300ms, unmeasured, edit rng)
+    expect requester.hear(request_from(2), round * 300ms, unmeasured, edit rng)
   }
 
   expect requester.first_due() - 300s <= 400ms * 64
@@ -70,7 +75,7 @@ test "every wait goes by the distance to the source, whoever else is near or far
   expect requester.wake(1, 1s, near_and_far(), edit rng) is not none
   expect 160ms <= requester.first_due() - 1s <= 320ms
 
-  requester.postpone(1, 1, whole_group, each(2, 3), 2s, near_and_far(), edit rng)
+  expect requester.hear(request_from(each(2, 3)), 2s, near_and_far(), edit rng)
   expect 320ms <= requester.first_due() - 2s <= 640ms
 }
 
@@ -78,7 +83,7 @@ test "a request that crosses a member's own widens its window, and a later one d
   (heard_at, spread) = each((180ms, 225), (180ms + 1us, 175))
   var rng = random.new(1), requester = missing_first(near_and_far(), edit rng)
   expect requester.wake(1, 160ms, near_and_far(), edit rng) is not none
-  requester.postpone(1, 1, whole_group, 2, heard_at, near_and_far(), edit rng)
+  expect requester.hear(request_from(2), heard_at, near_and_far(), edit rng)
   expect requester.next_spread(edit rng) == spread
 }
 
@@ -88,7 +93,7 @@ test "a packet that arrives before anyone asks doesn't stop the window from adap
 
   requester.learn_of(2, 1s, near_and_far(), edit rng)
   for asker in [2, 3] {
-    requester.postpone(2, 1, whole_group, asker, 1s + 5ms, near_and_far(), edit rng)
+    expect requester.hear(request_from(asker, packet: 2), 1s + 5ms, near_and_far(), edit rng)
   }
 
   expect requester.next_spread(edit rng) == 225
@@ -116,17 +121,17 @@ test "hearing a zone asked moves a member to the one just outside it" (seed: u8)
     (whole_group, 160ms, 320ms, (2, whole_group)),
   )
   var rng = random.new(seed), requester = missing_first(in_lab(), edit rng)
-  requester.postpone(1, 1, asked, 2, 1ms, in_lab(), edit rng)
+  expect requester.hear(request_from(2, asked), 1ms, in_lab(), edit rng)
   expect shortest <= requester.first_due() - 1ms <= longest
   expect requester.wake(1, 1s, in_lab(), edit rng) == next
 }
 
 test "a request to a zone that a member has left only restarts its wait" (seed: u8) {
   var rng = random.new(seed), requester = missing_first(in_lab(), edit rng)
-  requester.postpone(1, 1, each(campus_depth, whole_group), 3, 1ms, in_lab(), edit rng)
+  expect requester.hear(request_from(3, each(campus_depth, whole_group)), 1ms, in_lab(), edit rng)
   wait = requester.first_due() - 1ms
 
-  requester.postpone(1, 1, each(lab_depth, campus_depth), 2, 50ms, in_lab(), edit rng)
+  expect requester.hear(request_from(2, each(lab_depth, campus_depth)), 50ms, in_lab(), edit rng)
   expect requester.first_due() == 50ms + wait
   expect requester.wake(1, 1s, in_lab(), edit rng) is some((_, depth)) and depth == whole_group
 }
@@ -139,7 +144,7 @@ test "hearing a request doesn't shorten a wait, though the next zone's is shorte
   wait = requester.first_due()
   expect 200ms <= wait <= 400ms
 
-  requester.postpone(1, 1, whole_group, 2, 5ms, distances, edit rng)
+  expect requester.hear(request_from(2), 5ms, distances, edit rng)
   expect requester.first_due() == 5ms + wait
 }
 
@@ -150,7 +155,10 @@ test "duplicates widen their own zone's window, even if they made a member skip 
     (whole_group, [225, 200, 200]),
   )
   var rng = random.new(1), requester = missing_first(in_lab(), edit rng)
-  for _ in 0..2 { requester.postpone(1, 1, asked, 2, 1ms, in_lab(), edit rng) }
+  for _ in 0..2 {
+    expect requester.hear(request_from(2, asked), 1ms, in_lab(), edit rng)
+  }
+
   requester.receive(1)
 
   // A window adapts when its zone's next round begins.
@@ -178,14 +186,14 @@ test "a limit shortens just the waits that pass it, and changes no draw or zone"
 
 test "a request that's heard postpones a timer as far as a new limit" (seed: u8) {
   var rng = random.new(seed), requester = missing_first(unmeasured, edit rng, limit: 400ms)
-  requester.postpone(1, 1, whole_group, 2, 50ms, unmeasured, edit rng)
+  expect requester.hear(request_from(2), 50ms, unmeasured, edit rng)
   expect requester.first_due() == 450ms
 }
 
 test "a timer that's on its limit is still postponed, since the limit starts again" (seed: u8) {
   var rng = random.new(seed), requester = missing_first(unmeasured, edit rng, limit: 150ms)
   for (heard_at, due) in [(0ms, 150ms + 1us), (50ms, 200ms), (50ms, 200ms + 1us), (200ms, 350ms)] {
-    requester.postpone(1, 1, whole_group, 2, heard_at, unmeasured, edit rng)
+    expect requester.hear(request_from(2), heard_at, unmeasured, edit rng)
     expect requester.first_due() == due
   }
 }
@@ -193,13 +201,13 @@ test "a timer that's on its limit is still postponed, since the limit starts aga
 test "a request to a zone that a member has left starts its limit again too" (seed: u8) {
   var rng = random.new(seed), limited = missing_first(in_lab(), edit rng, limit: 48ms)
   var free_rng = random.new(seed), free = missing_first(in_lab(), edit free_rng)
-  limited.postpone(1, 1, lab_depth, 2, 0ms, in_lab(), edit rng)
-  free.postpone(1, 1, lab_depth, 2, 0ms, in_lab(), edit free_rng)
+  expect limited.hear(request_from(2, lab_depth), 0ms, in_lab(), edit rng)
+  expect free.hear(request_from(2, lab_depth), 0ms, in_lab(), edit free_rng)
   wait = free.first_due()  // From 30ms to 48ms.
   expect limited.first_due() == wait
 
   for heard_at in [20ms, 25ms, 50ms] {
-    limited.postpone(1, 1, lab_depth, 2, heard_at, in_lab(), edit rng)
+    expect limited.hear(request_from(2, lab_depth), heard_at, in_lab(), edit rng)
     expect limited.first_due() == heard_at + wait
   }
 }
