@@ -1,5 +1,7 @@
 // The rules that every member follows, the source included. A Node has no clock and no network.
 // Its driver passes it each message, and wakes it when a packet's timer is due.
+part claims/node
+
 import random { Rng }
 import ./distances { Distances }
 import ./messages { Message, NodeId, Packet, Status, Time, Zones, end_of_time, whole_group }
@@ -90,123 +92,47 @@ pub fn Node.status(self, now: Time) -> Status {
   }
 }
 
+// The rules that these claims name are spelled out in claims/node.stet, in the same order.
 pub fn Node.hear(edit self, sender: NodeId, message: Message, now: Time) -> List<Reaction> {
-  // A packet is held once it has arrived, and not before.
-  claim every packet: Packet {
-    @holds(packet)
-      == ((old self).holds(packet) or message == :original(packet) or message.repairs(packet))
-  }
-
-  // A packet is known of as soon as any message has its number or a later one.
+  // Knowing: a member goes by what has arrived, and knows of a packet from any later number too.
+  claim @holds_what_arrived(old self, message)
   claim @highest() == max((old self).highest(), message.highest())
+  claim @measures_by_statuses(old self, sender, message, now)
 
-  // Each loss that this reveals gets a first wait, which is for the member's smallest zone.
-  claim every packet: Packet {
-    if (old self).highest() < packet <= @highest() and not is_about(message, packet) {
-      @requester.has_noticed(packet, now, @distances)
-    }
-  }
-
-  // Distances come from statuses, and from nothing else.
-  claim if message is :status(status) {
-    @distances.has_heard(old @distances, sender, status, now)
-  } else {
-    @distances == old @distances
-  }
-
-  // Another's request postpones this member's own.
-  claim if message is :request(packet, _, _) and not (old self).holds(packet) {
-    if (old self).due(packet) is some(before) and before <= end_of_time {
-      @due(packet) is some(after) and after > before
-    }
-  }
-
-  // And not by a moment, nor without end, but for a whole wait from now, or until its deadline.
+  // Asking: each new loss starts a wait, and another's request for that packet starts it again.
+  claim @waits_for_new_losses(old self, message, now)
+  claim @never_moves_inward(old self)
+  claim @asks_later(old self, message)
   claim if message is :request(packet, attempt, zone) and not (old self).holds(packet) {
     request = Request { packet, attempt, depth: @distances.depth_of(zone), asker: sender }
     @requester.has_held_back(old @requester, request, now, @distances)
       and @requester.has_restarted_limit(old @requester, packet, now)
   }
 
-  // The request gets time to be answered, however little of the limit was left when it was heard.
-  claim if message is :request(packet, _, _) and @requester.wait(packet) is some(wait) {
-    @due(packet) is some(due) and due >= now + min(wait, @requester.limit else wait)
-  }
-
-  // However a loss is noticed, the member will ask within its limit.
+  // The limit: no wait runs past it, and each request that's heard starts it again.
   claim @requester.limit == old @requester.limit
-  claim every packet: Packet {
-    if @requester.limit is some(limit) and packet > (old self).highest() {
-      (@due(packet) else now) <= now + limit
-    }
-  }
+  claim @asks_for_new_losses_within_limit(old self, now)
+  claim @holds_back_within_limit(old self, message, now)
+  claim @leaves_time_to_answer(message, now)
 
-  // Holding back can't leave it silent for longer than that after the request that it heard.
-  claim if message is :request(packet, _, _) and @requester.limit is some(limit) {
-    if (old @requester).deadline(packet) is some(before) {
-      @due(packet) is some(due)
-        and @requester.deadline(packet) is some(deadline)
-        and due <= deadline <= max(now + limit, before + 1us)
-    }
-  }
-
-  // Nothing sends a member back to a smaller zone.
-  claim every packet: Packet {
-    if (old @requester).depth(packet) is some(before) and @requester.depth(packet) is some(after) {
-      after <= before
-    }
-  }
-
-  // A repair leaves nothing to send for that packet, neither an answer nor a request.
-  claim if message is :repair(packet, _, _) { @due(packet) is none }
-
-  // A holder that's asked offers to answer, in the zone that was asked.
+  // Answering: a holder that's asked offers to answer in that zone, unless a repair has excused it.
   claim if message is :request(packet, _, zone) and (old self).holds(packet) {
     asked = @distances.depth_of(zone)
     @repairer.has_offered(old @repairer, packet, asked, now, @distances.to(sender))
   }
 
-  // The source may be the only holder, so it's prompt whatever it has heard before.
-  claim if message is :request(packet, _, _) and @distances.is_source() {
-    if (old @repairer).due(packet) is none and @repairer.due(packet) is some(due) {
-      due <= now + @distances.to(sender) * 2
-    }
-  }
+  claim @answers_promptly_if_source(old self, sender, message, now)
+  claim @keeps_other_answers(old self, message)
+  claim @remembers_repairs(old self, message, now)
 
-  // Nothing else starts an answer, or changes its zone.
-  claim every packet: Packet {
-    if not message.requests(packet) and not message.repairs(packet) {
-      @repairer.answer(packet) == (old @repairer).answer(packet)
-    }
-  }
-
-  // Only a repair that was really heard can excuse it from that.
-  claim every packet: Packet {
-    @repairer.last_repair(packet)
-      == if message.repairs(packet) { now } else { (old @repairer).last_repair(packet) }
-  }
-
-  // An original ends the requests for it, and leaves any answer pending.
+  // Stopping: a repair ends both of its packet's timers, and an original ends only the requests.
+  claim if message is :repair(packet, _, _) { @due(packet) is none }
   claim if message is :original(packet) { @due(packet) == (old @repairer).due(packet) }
+  claim @keeps_other_timers(old self, message)
 
-  // A message never starts, moves or stops the timer of another packet that was known already.
-  claim every packet: Packet {
-    if packet <= (old self).highest() and not is_about(message, packet) {
-      @due(packet) == (old self).due(packet) and @requester.has_same_timer(old @requester, packet)
-    }
-  }
-
-  // No timer changes without the driver being told.
-  claim every packet: Packet {
-    @due(packet) == (old self).due(packet) or mentions(result, packet)
-  }
-
-  // It's told of each step exactly once, since it counts them to know when a run is over.
-  claim every reaction: Reaction {
-    result.count_of(reaction) == if took_step(old self, self, message, reaction) { 1 } else { 0 }
-  }
-
-  // So the steps add up to the change in what it holds, and in what it has yet to answer.
+  // The driver: it sets alarms by the reactions, and counts them to know when a run is over.
+  claim @reports_changed_timers(old self, result)
+  claim @reports_each_step_once(old self, message, result)
   claim @repairer.pending_count() == (old @repairer).pending_count() + answers_added(result)
   claim @requester.held_count() == (old @requester).held_count() + packets_added(result)
 
@@ -347,37 +273,4 @@ fn add_notices(edit reactions: List<Reaction>, known: Int, highest: Int) {
 
     reactions.push(Reaction { packet: before + 1, step: :noticed })
   }
-}
-
-pub spec fn answers_added(reactions: [Reaction]) -> Int {
-  reactions.count(each => each.step is :offered) - reactions.count(each => each.step is :canceled)
-}
-
-pub spec fn packets_added(reactions: [Reaction]) -> Int {
-  reactions.count(each => each.step is :received)
-}
-
-// What each Step means, in terms of the member before and after a message.
-spec fn took_step(before: Node, after: Node, message: Message, reaction: Reaction) -> Bool {
-  packet = reaction.packet
-  match reaction.step {
-    :noticed => before.highest() < packet <= after.highest() and not after.holds(packet)
-    :postponed => message.requests(packet) and not after.holds(packet)
-    :received => after.holds(packet) and not before.holds(packet)
-    :offered => before.repairer.due(packet) is none and after.repairer.due(packet) is not none
-    :canceled => before.repairer.due(packet) is not none and after.repairer.due(packet) is none
-  }
-}
-
-// How often a reaction is among the notices for the packets after `known` and up to `highest`.
-spec fn notices(reaction: Reaction, known: Int, highest: Int) -> Int {
-  if reaction.step is :noticed and known < reaction.packet <= highest { 1 } else { 0 }
-}
-
-spec fn is_about(message: Message, packet: Packet) -> Bool {
-  message == :original(packet) or message.requests(packet) or message.repairs(packet)
-}
-
-spec fn mentions(reactions: [Reaction], packet: Packet) -> Bool {
-  any reaction in reactions { reaction.packet == packet }
 }

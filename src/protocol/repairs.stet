@@ -70,6 +70,8 @@ pub fn Repairer.offer(
   distances: Distances,
   edit rng: Rng,
 ) -> Bool {
+  claim @pending_count() == (old self).pending_count() + if result { 1 } else { 0 }
+
   to_asker = distances.to(asker)
   if @pending.has(packet) { return false }
   if @repaired_at.get(packet) is some(at) and crossed_in_flight(at, now, to_asker) { return false }
@@ -89,6 +91,8 @@ pub fn Repairer.stand_down(
   now: Time,
   to_repairer: Distance,
 ) -> Bool {
+  claim @pending_count() == (old self).pending_count() - if result { 1 } else { 0 }
+
   @repaired_at[packet] = now
   @pacers[depth].note_heard(packet, attempt, now, to_repairer)
   canceled = @pending.swap_remove(packet) else return false
