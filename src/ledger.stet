@@ -2,7 +2,7 @@
 import ./losses { Kind }
 import ./protocol/messages { NodeId, Packet, Time, Zone }
 import ./protocol/node { Reaction }
-import ./simulation { Event }
+import ./simulation { Event, Multicast }
 import ./tree { source }
 
 // A request or a repair.
@@ -36,9 +36,11 @@ pub type Ledger {
   pub readonly histories: Map<Packet, History> = Map(),  // Only for packets that were asked for.
   pub readonly repair_copies: Int = 0,  // One for each member that heard each repair.
   by_kind: List<Traffic>,  // Nearly every event counts here, so a Map would be slow.
-  zone_crossings: Map<Zone, Int> = Map(),  // Only for declared zones.
+  declared_zone_crossings: Map<Zone, Int> = Map(),
   noticed_at: Map<(NodeId, Packet), Time> = Map(),
-  serials: Map<(NodeId, Kind, Packet), List<Int>> = Map(),  // Each member's, less its duplicates.
+
+  // The serials of each member's own messages that haven't been marked as duplicates, oldest first.
+  unmarked: Map<(NodeId, Kind, Packet), List<Int>> = Map(),
 }
 
 pub fn Ledger.new() -> Ledger { Ledger { by_kind: List.filled(Kind.all.size, Traffic {}) } }
@@ -51,7 +53,7 @@ pub fn Ledger.record(edit self, event: Event) {
     :sent => @record_sent(event)
     :forwarded(_) => {
       @by_kind[Int(kind)].crossings += 1
-      if event.multicast.zone != source { @zone_crossings.increment(event.multicast.zone) }
+      if event.multicast.zone != source { @declared_zone_crossings.increment(event.multicast.zone) }
     }
     :dropped(_) => @by_kind[Int(kind)].drops += 1
     :heard => @record_heard(event)
@@ -61,8 +63,13 @@ pub fn Ledger.record(edit self, event: Event) {
 
 // The link crossings of the requests and the repairs that were sent to a zone.
 pub fn Ledger.crossings_in(self, zone: Zone) -> Int {
-  if zone != source { return @zone_crossings.get(zone) else 0 }
-  @traffic(:request).crossings + @traffic(:repair).crossings - @zone_crossings.values().sum()
+  if zone != source { return @declared_zone_crossings.get(zone) else 0 }
+
+  // The whole group has no count of its own, since originals and statuses go there too, and it
+  // would slow them down. Only requests and repairs go to a declared zone, so it has the rest of
+  // those.
+  in_every_zone = @traffic(:request).crossings + @traffic(:repair).crossings
+  in_every_zone - @declared_zone_crossings.values().sum()
 }
 
 fn Ledger.record_sent(edit self, event: Event) {
@@ -82,19 +89,26 @@ fn Ledger.record_sent(edit self, event: Event) {
     at: event.at,
   }
 
-  @serials.get_or_insert((event.site, kind, packet), []).push(serial)
+  @unmarked.get_or_insert((event.site, kind, packet), []).push(serial)
 }
 
 fn Ledger.record_heard(edit self, event: Event) {
-  kind = event.multicast.label.kind
-  if kind is :repair { @repair_copies += 1 }
+  if event.multicast.label.kind is :repair { @repair_copies += 1 }
+  @mark_duplicates(event.site, event.multicast)
+}
 
-  packet = event.multicast.label.packet else return
-  edit own_serials = @serials.get((event.site, kind, packet)) else return
-  while own_serials.last() is some(serial) and serial > event.multicast.serial {
-    @histories[packet].utterances[serial].is_duplicate = true
+// Serials follow the order of sending. So if the hearer has sent a like message with a higher one,
+// it did that while the message that it now hears was on its way, and its own is a duplicate.
+fn Ledger.mark_duplicates(edit self, hearer: NodeId, heard: Multicast) {
+  kind = heard.label.kind
+  packet = heard.label.packet else return
+  edit unmarked = @unmarked.get((hearer, kind, packet)) else return
+  while unmarked.last() is some(own) and own > heard.serial {
+    @histories[packet].utterances[own].is_duplicate = true
     @by_kind[Int(kind)].duplicates += 1
-    _ = own_serials.pop()
+
+    // Many earlier messages may have been on their way, but each duplicate only counts once.
+    _ = unmarked.pop()
   }
 }
 
