@@ -235,6 +235,8 @@ pub fn Node.wake(edit self, packet: Packet, now: Time) -> Message? {
 }
 
 fn Node.learn_of(edit self, highest: Int, now: Time, edit reactions: List<Reaction>) {
+  if highest <= @highest() { return }  // Nearly every message tells a member of no new loss.
+
   add_notices(edit reactions, @highest(), highest)
   @requester.learn_of(highest, now, @distances, edit @rng)
 }
