@@ -65,9 +65,8 @@ pub fn Ledger.record(edit self, event: Event) {
 pub fn Ledger.crossings_in(self, zone: Zone) -> Int {
   if zone != source { return @declared_zone_crossings.get(zone) else 0 }
 
-  // The whole group has no count of its own, since originals and statuses go there too, and it
-  // would slow them down. Only requests and repairs go to a declared zone, so it has the rest of
-  // those.
+  // Counting the whole group's would slow down every original and status, which go there too. Only
+  // requests and repairs go to a declared zone, so the whole group's are the rest of those.
   in_every_zone = @traffic(:request).crossings + @traffic(:repair).crossings
   in_every_zone - @declared_zone_crossings.values().sum()
 }

@@ -1,6 +1,6 @@
 // Words a finished run for people.
 import unicode { Align }
-import ./ledger { History, Ledger, Recovery }
+import ./ledger { History, Ledger, Recovery, Utterance }
 import ./losses { Kind }
 import ./protocol/messages { NodeId, Packet, Zone }
 import ./simulation { Outcome }
@@ -24,32 +24,49 @@ pub fn Report.summary(self) -> Text {
 
 // Lists every request, repair and recovery, where the summary only counts them.
 pub fn Report.details(self) -> Text {
-  var utterances: List<List<Text>> = [
-    ["Packet", "Message", "Sender", "At ms", "Mended", "Duplicate"],
-  ]
-  var recoveries: List<List<Text>> = [
-    ["Packet", "Receiver", "Repairer", "Unnoticed ms", "Delay ms"],
-  ]
-  has_zones = not @tree.zones.is_empty()
-  if has_zones { utterances[0].push("Zone") }
+  packets = @ledger.histories.keys().sorted()
+  "{@utterance_table(packets)}\n{@recovery_table(packets)}"
+}
 
-  for packet in @ledger.histories.keys().sorted() {
-    history = @ledger.histories[packet]
-    for _, said in history.utterances {
-      var row: List<Text> = [
-        "{packet}",
-        said.kind.name,
-        @tree.name(said.sender),
-        milliseconds(said.at),
-        if said.kind is :repair { said.mended.with_commas() } else { "-" },
-        if said.is_duplicate { "yes" } else { "no" },
-      ]
-      if has_zones { row.push(@tree.name(said.zone)) }
-      utterances.push(row)
+table UtteranceColumn | heading: Str | align: Align {
+  packet              | "Packet"     | :right
+  kind                | "Message"    | :left
+  sender              | "Sender"     | :left
+  at                  | "At ms"      | :right
+  mended              | "Mended"     | :right
+  duplicate           | "Duplicate"  | :left
+  zone                | "Zone"       | :left
+}
+
+fn Report.utterance_table(self, packets: [Packet]) -> Text {
+  columns = UtteranceColumn.all.filter(column => column is not :zone or not @tree.zones.is_empty())
+  var rows: List<List<Text>> = [columns.map(column => "{column.heading}")]
+  for packet in packets {
+    for _, said in @ledger.histories[packet].utterances {
+      rows.push(columns.map(column => @utterance_cell(column, packet, said)))
     }
+  }
 
-    for recovery in history.recoveries {
-      recoveries.push([
+  unicode.format_table(rows, columns.map(column => column.align))
+}
+
+fn Report.utterance_cell(self, column: UtteranceColumn, packet: Packet, said: Utterance) -> Text {
+  match column {
+    :packet => "{packet}"
+    :kind => said.kind.name
+    :sender => @tree.name(said.sender)
+    :at => milliseconds(said.at)
+    :mended => if said.kind is :repair { said.mended.with_commas() } else { "-" }
+    :duplicate => if said.is_duplicate { "yes" } else { "no" }
+    :zone => @tree.name(said.zone)
+  }
+}
+
+fn Report.recovery_table(self, packets: [Packet]) -> Text {
+  var rows: List<List<Text>> = [["Packet", "Receiver", "Repairer", "Unnoticed ms", "Delay ms"]]
+  for packet in packets {
+    for recovery in @ledger.histories[packet].recoveries {
+      rows.push([
         "{packet}",
         @tree.name(recovery.receiver),
         @tree.name(recovery.repairer),
@@ -59,8 +76,7 @@ pub fn Report.details(self) -> Text {
     }
   }
 
-  columns: List<Align> = [:right, :left, :left, :right, :right]
-  "{unicode.format_table(utterances, columns)}\n{unicode.format_table(recoveries, columns)}"
+  unicode.format_table(rows, [:right, :left, :left, :right, :right])
 }
 
 fn Report.headline(self) -> Text {
