@@ -1,8 +1,17 @@
 # One Complaint Repairs Many
 
-`mend` simulates a multicast group that repairs its own losses, in the manner of Scalable Reliable
-Multicast (Floyd and others, 1997). Given a network tree and a loss script, it reports who asked,
-who repaired, how long recovery took and how much traffic was redundant.
+When a packet that's sent to a thousand listeners is lost near its source, a thousand complaints can
+swamp the network. `mend` simulates a group that avoids this, in the manner of Scalable Reliable
+Multicast (Floyd and others, 1997). A listener that misses a packet waits a random time before it asks,
+and holds back if it hears someone else ask first. Anyone who has the packet, which is called a
+*holder*, may answer with a repair. So one request and one nearby answer can mend a whole branch.
+
+You give `mend` a *scenario*, which describes a network tree and the messages that its links lose. It
+reports who asked, who repaired, how long recovery took and how much traffic was redundant.
+
+## Running it
+
+From the top of this project, build the program and run an example:
 
     stet build -o tmp/mend
     tmp/mend examples/branch.txt
@@ -24,8 +33,10 @@ Repairs that mended nobody: 0 of 2
 Repair copies that reached a holder: 3 of 12
 ```
 
-In `tmp/mend examples/thousand.txt`, a thousand listeners lose the same packets. The first loss draws
-135 requests, and the last four draw from 1 to 5 each.
+Here five receivers lost packet 2. Only ann asked for it, and one repair from her neighbor hana mended
+all five. Members also learn to spread their waits out when too many of them speak at once. In
+`tmp/mend examples/thousand.txt`, a thousand listeners lose the same twelve packets. The first loss
+draws 135 requests, and the last four draw from 1 to 5 each.
 
 | Option | What it does |
 |-|-|
@@ -37,7 +48,50 @@ In `tmp/mend examples/thousand.txt`, a thousand listeners lose the same packets.
 Give `-` to read the scenario from standard input. The exit code is 0 if the run finished, 1 if it
 was stopped unfinished, and 2 for bad input.
 
+## What you can rely on
+
+The *members* of the group are the source and the receivers. A scenario may divide the tree into
+*zones*, to keep recovery local, and may set a *limit* on how long a member waits to ask.
+
+**These are proved** of each member, whatever it hears and in whatever order:
+
+- **It never gives up on a packet.** It notices a loss as soon as it hears any message with that
+  packet's number or a later one. From then until the packet arrives, it has a timer to ask for it. Each
+  request goes to a wider zone than the last, until it's asking the whole group.
+- **It holds back for others.** Hearing someone else ask postpones its own request, and never cancels
+  it. Hearing a repair cancels its own answer.
+- **It answers when it can.** A holder that's asked sets a timer to answer, unless it has one already,
+  or sent or heard a repair within a round trip to the asker. The source sets its timer for at most
+  twice its estimated distance from that asker. Nobody repairs a packet that they lack, or asks for one
+  that they have.
+- **It keeps to the limit** when it loses a packet alone. If it hears others ask for that packet, the
+  limit starts again each time.
+- **It learns from duplicates.** One that it has counted widens the range of its waits when that next
+  adapts, up to a maximum. The source's answers are the exception, and never adapt.
+
+It's also proved that a run only counts as finished if every member has every packet, and that no
+request or repair leaves its zone. The proofs of a member assume that its timers stay within a
+century. They don't rule out a crash, since some indexes and counts are only checked at run time.
+
+**These are only tested,** mostly on generated trees that lose every kind of message:
+
+- A run does finish, so that everyone gets everything. Nothing is promised about how soon.
+- Duplicates die down as the members adapt. This is tested on a few trees, and may not hold with a limit.
+- The right messages are counted as duplicates, and the waits adapt by the right amounts. Both are
+  compared with a plain version of the rules.
+- Waits are spread at random, and members measure their true distances from one another.
+- Each member is told its own zones, the scenario's limit and whether it's the source, and its timers
+  go off on time. A limit that no timer reaches changes nothing.
+- The network delays, forwards and loses messages as the scenario says.
+- Every figure and name in the report agrees with a plain retelling of the run.
+- Reading a scenario, `--trace`, the exit codes and that a seed repeats its run are tested by example.
+
+To check all of this, run `stet prove --thorough` and then `stet test --thorough --scripts`.
+
 ## A scenario
+
+A scenario is a text file of lines like these. The source sends *originals*, and every member regularly
+sends a *status*, which says what packets it knows of.
 
 ```
 source studio                          # The root of the tree. This comes first.
@@ -59,6 +113,57 @@ drop all from ann to desk4 during 3.4s..5s
 `drop` takes `original`, `request`, `repair`, `status` or `all`, and applies to one direction of one
 link. Without `times` or `during`, it loses only the first message of each kind for each packet, and
 the first status. A name has to be declared before it's used.
+
+## Reading the report
+
+- **Unnoticed** runs from when the original would have arrived until a receiver knew that it was
+  missing. The summary has the longest. **Delay** runs from then until the repair arrived.
+- A request or a repair is a **duplicate** if an earlier one for that packet was already on its way to
+  the sender, and went on to arrive. A retry doesn't duplicate the message that it follows, even if
+  that one was only slow to be answered, but it does duplicate another member's that it crosses.
+- A repair **mends** the receivers that first get the packet from it. Its other copies reach holders.
+- A zone's row counts the messages that were sent to that very zone, and the recoveries that its
+  repairs made. The zones inside it have their own rows.
+- In a run that's stopped, the times only cover receivers that had recovered, and a duplicate only
+  counts if the earlier message had arrived.
+
+## The rules that members follow
+
+They're in src/protocol/, starting from node.stet, and know nothing of the simulation. Originals and
+statuses go to every member, and a request or a repair goes to one zone around its sender. The whole
+group is a zone too, and is the only one unless the scenario declares others. NOTES.md has the finer
+points. The rules use these words:
+
+- A **distance** is the time that a message takes from one member to another.
+- A member's **span** for a zone is its distance from the farthest member that it has measured there.
+  For the whole group, it's the distance from the source.
+- A **window** is the range that a random wait is drawn from, such as 2 to 4 spans. In each of its
+  zones, a member has one window for asking and another for answering.
+- A **round** is a member's part in one zone's requests, or its repairs, for one packet. It begins when
+  the member starts to wait its turn there.
+
+These are the rules, with the windows as they are before they adapt:
+
+- **Status.** Each member regularly sends the highest packet number that it knows of, and echoes the
+  others' timestamps. That gives each its distance from the others, with no common clock.
+- **Asking.** When a member finds a packet missing, it waits 2 to 4 spans of its smallest zone, and
+  asks there.
+- **Moving outward.** When it asks its zone, or hears someone ask that or a wider one, it moves to the
+  zone just outside the one that was asked. It waits 4 spans of that one, plus 2 to 4 of the new one.
+  It never moves inward. Once the whole group is asked, it stays there, and each time that the group is
+  asked, it starts a wait from a window twice as long.
+- **Limiting.** If there's an `ask within` line, any of those waits ends on the limit at the latest.
+- **Answering.** Any holder waits 1 to 2 times its distance from the asker, and repairs the packet in
+  the zone that was asked, unless it hears a repair first.
+- **Counting duplicates.** Requests and repairs are numbered by attempt. One that's higher than any
+  that the member has sent or heard for that packet in that zone is an *opening*. Any other that it
+  hears is a duplicate, if it comes no more than a round trip to its sender after the latest opening.
+  It only counts once the member has begun a round for that packet in that window.
+- **Adapting.** A window widens after a round with duplicates, and narrows after one without. A burst
+  of losses adapts a window once, by the most duplicates that any one packet has drawn since it last
+  adapted.
+- **Holders that don't adapt.** The source may be the only holder, so its window for answering never
+  adapts. Another holder doesn't narrow its window if the repair came before it could have answered.
 
 ## Zones
 
@@ -122,124 +227,14 @@ that shares a loss may stay silent for as long as it hears others ask.
 on the limit, so a crowd that hears nothing for that long may all ask at once. With `ask within
 100ms`, the example's twelfth loss draws 1,000 requests instead of 4.
 
-## The rules that members follow
-
-They're in src/protocol/, starting from node.stet, and know nothing of the simulation. The members
-are the source and the receivers. Originals and statuses go to all of them, and a request or a repair
-goes to one zone around its sender.
-
-- **Status.** Each member regularly sends the highest packet number that it knows of, and echoes the
-  others' timestamps. That gives each its distance from the others, with no common clock.
-- **Asking.** A member's *span* for a zone is its distance from the farthest member that it has
-  measured there, and for the whole group its distance from the source. When it finds a packet
-  missing, it waits 2 to 4 spans of its smallest zone, and asks there.
-- **Moving outward.** When it asks its zone, or hears someone ask that or a wider one, it moves to the
-  zone just outside. It waits 4 spans of the one that was asked, plus 2 to 4 of the new one. Once the
-  whole group is asked, it stays there, and each round starts a wait from a window twice as long.
-- **Limiting.** If there's an `ask within` line, any of those waits ends on the limit at the latest.
-- **Answering.** Any holder waits 1 to 2 times its distance from the asker, and repairs the packet in
-  the zone that was asked, unless it hears a repair first.
-- **Adapting.** Each zone's windows widen after a round with duplicates, and narrow after one without.
-  A burst of losses adapts a window once, by the most duplicates that any one packet has drawn since
-  it last adapted.
-- **Counting duplicates.** Requests and repairs are numbered by attempt. One that's higher than any
-  that the member has sent or heard for that packet in that zone is an *opening*. Any other that it
-  hears is a duplicate, if it comes no more than a round trip to its sender after the latest opening.
-  It only counts once the member has begun a round for that packet in that window, which a holder does
-  by setting an answer's timer.
-- **The source** may be the only holder, so its window for answering never adapts.
-- **Another holder** doesn't narrow its window if the repair came before it could have answered.
-
-## Reading the report
-
-- **Unnoticed** runs from when the original would have arrived until a receiver knew that it was
-  missing. The summary has the longest. **Delay** runs from then until the repair arrived.
-- A request or a repair is a **duplicate** if an earlier one for that packet was already on its way to
-  the sender, and went on to arrive. A retry doesn't duplicate the message that it follows, even if
-  that one was only slow to be answered.
-- A repair **mends** the receivers that first get the packet from it. Its other copies reach holders.
-- A zone's row counts the messages that were sent to that very zone, and the recoveries that its
-  repairs made. The zones inside it have their own rows.
-- In a run that's stopped, the times only cover receivers that had recovered, and a duplicate only
-  counts if the earlier message had arrived.
-
-## What's proved, and what's tested
-
-Proved of one member, for any messages to its zones in any order:
-
-- It holds a packet exactly when it has published it, or heard the original or a repair. It only
-  repairs what it holds, and only asks for what it lacks.
-- It knows of a packet as soon as a status or any other message has that number or a later one.
-- Every packet that it knows of and lacks has a request timer, and waking it when that's due gives a
-  request. The first wait is for its smallest zone, and lies in the window for its span there.
-- Each request that it sends moves it one zone outward, with a wait of four spans of the old zone plus
-  one from the new zone's window. It never moves inward. After each request to the whole group, its
-  wait lies in a window that's doubled once more, up to 64 times the first.
-- Hearing a request for a missing packet makes its own timer later. A new wait, no shorter than the
-  last, starts from then. It isn't added to what was left of the old one.
-- Hearing that request also moves it outward, or doubles its window, as if it had asked that zone
-  itself. Neither happens if it had already left that zone, or if the request came within a round trip
-  of the one that began the whole group's round.
-- With a limit, each of those waits is cut short if it would pass the limit, and then ends exactly on
-  it. The limit starts when the member notices the loss, and again with each request that it sends.
-- The limit also starts again with each request that it hears for that packet, and at no other time.
-  It then holds back for its whole wait or the whole limit, whichever is shorter. So asking within the
-  limit is only proved of a member that hears nobody else ask for that packet.
-- A holder that's asked sets a timer in the window for its distance from the asker, unless it sent or
-  heard a repair, to any zone, within a round trip. An answer that's pending already keeps its time and
-  zone. A repair only goes to the zone of the request that set its timer.
-- When the source sets that timer, it's for 1 to 2 times its estimate of the distance to that asker.
-- Hearing a repair, to any zone, leaves it no answer or request pending for that packet.
-- No message moves or stops another packet's timer. The member tells the simulation of every timer
-  that a message changes, and of each step that it takes, once.
-- Only a status changes a distance, and only the sender's. An echo gives the exact distance on a
-  symmetric path, whatever the clocks read. A zone's span is the longest distance measured to anyone
-  whose status names that zone, and the whole group's is the distance to the source.
-- Its adapting never stalls by waiting for a message that it has sent already, or has no timer for.
-
-The rules about postponing and exact distances assume that clocks stay within a century. A wait is
-only proved to lie in its window, and a window to be from 1 to 1,000 distances wide before doubling.
-That waits are spread at random, and that a limit leaves the window and the draw alone, are only
-tested. Nothing is proved about how soon a packet is recovered, even with a limit.
-
-Proved of the simulation:
-
-- A run only counts as finished if every member holds every packet and nobody has an answer pending.
-  It's only stopped unfinished at `--until`, or after 100 years. That a run does finish, so that
-  everyone gets everything, is only tested.
-- A member only sends to zones that it's in. No request or repair is heard outside its zone, crosses a
-  link that leaves the zone, or counts toward a `drop` line on such a link.
-
-Proved of adapting: once a duplicate has been counted, for any packet, it's kept until that window next
-adapts, and then widens it, up to its maximum. Only the source's window for answering is excepted. The
-formula for a step widens a window for duplicates and narrows it for none, by at most a factor of two.
-Which messages count as duplicates, numbering attempts, when a round begins, the size of each step,
-judging a round slow and when a holder's window stays as it is are only tested, against a plain version.
-That duplicates die down is tested on a few trees, with and without zones, lost repairs and bursts.
-With `ask within`, they may not die down.
-
-Also only tested, on generated trees that lose every kind of message, with and without zones and limits:
-
-- That a member is told of all of its zones, in order, and that a message reaches all of its zone.
-- The network's delays, its forwarding and its loss script, and that alarms go off on time.
-- That every member is given the scenario's limit, and that one which no timer reaches changes nothing.
-- That retries don't widen a window, unless they cross one another.
-- That the member at the root takes itself for the source, and answers within two true distances.
-- That a run goes on until nothing but statuses is in flight, and no longer.
-- Every figure and name in the report and in `--details`, against a plain retelling of the events.
-
-The scenario reader, `--trace`, the exit codes and that a seed repeats its run are tested by example.
-All that 200 generated scenarios print is pinned.
-The proofs are about calls that return. Some indexes and counts are checked at run time instead, and
-a failed check would end the program.
-
 ## Known limits
 
 - **A repair in an inner zone can make a holder ignore an asker outside it,** for a round trip. The
   asker then has to try the next zone out, which in one small tree turns a delay of 19 ms into 1,067 ms.
-- **One distant listener slows everyone's adapting,** since a round lasts for a round trip to the
-  farthest member. With a packet every 100 ms, one that's 300 ms away takes the thousand's requests
-  from 344 to 1,106, though it loses nothing.
+- **One distant listener slows everyone's adapting,** since a window waits a round trip to the farthest
+  member before it adapts. If examples/thousand.txt sends a packet every 100 ms, one more listener
+  that's 300 ms away takes its requests from 344 to 1,106, though that listener loses nothing.
+- **Shared losses can delay a later lone one** by many seconds, unless there's an `ask within` line.
 - **Huge runs are slow,** as the next section shows.
 
 ## Size
@@ -248,8 +243,9 @@ Every member hears every status, so time and memory grow with the square of the 
 listeners take about 1.5 s and 50 MB, and three rounds of status among 5,000 take a minute and 1 GB.
 A longer `status every` speeds up a long stream.
 
-Without zones, every member hears every request too, and a burst of losses is over before the timers can adapt. If
-the thousand lose 100 packets in a row, they send 16,000 requests, which take 80 s and 700 MB.
+Without zones, every member hears every request too, and a burst of losses is over before the timers
+can adapt. If the thousand lose 100 packets in a row, they send 16,000 requests, which take 80 s and
+700 MB.
 
 Every request is remembered for the report, and a near receiver asks often. One that's 50us from the
 source and goes unanswered for a simulated day takes 770 MB, so use `--until` with long outages.

@@ -4,6 +4,7 @@ import server/scenarios { CommandResult, run_command }
 
 const branch: [u8] = embed "../examples/branch.txt"
 const wings: [u8] = embed "../examples/zones.txt"
+const readme: Str = embed "../README.md"
 const expected_files: [(Str, Str)] = embed "../test/expected/"
 
 // Packet 1 is due at 3010ms, and packet 2 reveals its loss at 3030ms.
@@ -40,6 +41,8 @@ test "the report says who asked, who repaired, how long it took and what it cost
     expect run_command("branch.txt --seed 2").stdout != expected("branch").stdout
   })
 }
+
+test "README.md shows that very report" { expect readme.contains(expected("branch").stdout) }
 
 test "a run that's stopped early lists what's missing, and exits with 1" with scenarios {
   with_tool(() => {
