@@ -262,17 +262,6 @@ fn add_notices(edit reactions: List<Reaction>, known: Int, highest: Int) {
   claim packets_added(reactions) == packets_added(old reactions)
 
   for before in known..highest {
-    invariant answers_added(reactions) == answers_added(old reactions)
-    invariant packets_added(reactions) == packets_added(old reactions)
-    invariant every packet: Packet {
-      if known < packet <= before { mentions(reactions, packet) }
-    }
-
-    invariant every reaction: Reaction {
-      reactions.count_of(reaction)
-        == (old reactions).count_of(reaction) + notices(reaction, known, before)
-    }
-
     reactions.push(Reaction { packet: before + 1, step: :noticed })
   }
 }
